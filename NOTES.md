@@ -1,0 +1,19 @@
+# Notes
+
+## Open questions about the spec
+- **What is "either direction"?** It could mean out and back along the route, or backward and
+  forward. Both are checked, and so is tipping to either side.
+- **How large is the tipping margin?** The spec gives no number. It is 5 degrees unless the rider
+  gives another. A fitter should confirm that default.
+- **Does slipping, or a stretch beyond the rider's strength, rule a setup out?** The spec only rules
+  out a missed tipping margin. So such a setup ranks lower and carries a warning, but can still be
+  recommended.
+
+## Rules that must always hold
+1. I'm only offered mounting holes that my chair really has, and every setup that it has is tried.
+2. A setup that misses my tipping margin on any stretch, out or back, is never recommended.
+3. Every stretch that's beyond my strength is listed, in route order.
+4. If any setup keeps my margin, I'm recommended one, and no other that keeps it ranks better.
+5. The wheel loads and hand forces really would hold my chair steady on that pavement.
+6. Rounding never makes a setup look safer or easier than it is.
+7. A mistake in my files is pointed out, and never turned into advice.
