@@ -1,0 +1,139 @@
+// The chair, the rider and the bags, as the rider's JSON file describes them.
+//
+// The ranges are far wider than any real chair needs. They catch a number in the wrong unit, and
+// keep the physics finite.
+
+import json { Json }
+
+pub type Offset = F64 where -2000.0 <= it <= 2000.0, "must be from -2000 to 2000 mm"
+pub type Height = F64 where 100.0 <= it <= 2000.0, "must be from 100 to 2000 mm"
+pub type Span = F64 where 200.0 <= it <= 2000.0, "must be from 200 to 2000 mm"
+pub type CasterSize = F64 where 40.0 <= it <= 1000.0, "must be from 40 to 1000 mm"
+pub type Kilograms = F64 where 0.0 <= it <= 500.0, "must be from 0 to 500 kg"
+pub type BodyKilograms = F64 where 5.0 <= it <= 500.0, "must be from 5 to 500 kg"
+pub type Name = Text where not it.is_blank(), "can't be blank"
+
+pub type Newtons = Decimal(1)
+pub type Strength = Newtons where 1 <= it <= 2000, "must be from 1 to 2000 N"
+
+// On the chair, `forward_mm` is measured from one mark on the frame, and `up_mm` from the floor.
+pub data AxleHole { name: Name, forward_mm: Offset }
+
+// Says where a hole puts the seat's corner, which is where the cushion's top meets the backrest.
+pub data SeatHole {
+  name: Name,
+  forward_mm: Offset,
+  up_mm: Height,
+  only_with_axles: List<Name>? = none,  // With none, it fits every axle hole.
+}
+
+// The weight and the center of mass of the chair without its rear wheels.
+pub data Frame { kg: Kilograms, forward_mm: Offset, up_mm: Height }
+
+pub data Chair {
+  wheel_diameter_mm: Span,
+  handrim_diameter_mm: Span,
+  caster_diameter_mm: CasterSize,
+  rear_track_mm: Span,
+  caster_track_mm: Span,
+  caster_forward_mm: Offset,
+  rear_wheels_kg: Kilograms,
+  frame: Frame,
+  axle_holes: List<AxleHole>,
+  seat_holes: List<SeatHole>,
+}
+
+// A body and its bags move with the seat, so they're measured from the seat's corner.
+pub data Center { forward_mm: Offset, up_mm: Height, left_mm: Offset = 0.0 }
+pub data Bag { kg: Kilograms, forward_mm: Offset, up_mm: Offset, left_mm: Offset = 0.0 }
+
+pub data HandStrength { left: Strength, right: Strength }
+
+pub data Rider {
+  kg: BodyKilograms,
+  center: Center? = none,
+  push_n: HandStrength,
+  brake_n: HandStrength? = none,
+}
+
+pub data Profile { chair: Chair, rider: Rider, bags: List<Bag> = [] }
+Profile is Json
+
+pub data InvalidProfile { message: Text }
+
+// The center of mass of an adult who sits upright, for a rider who doesn't give their own.
+pub const typical_center = Center { forward_mm: 210.0, up_mm: 250.0 }
+
+const min_wheelbase_mm = 100.0
+
+// Unknown names are refused, since a misspelled "bags" would otherwise hide their weight.
+pub fn parse(source: [u8]) -> Profile {
+  profile = json.decode_strict<Profile>(source) catch e {
+    fail InvalidProfile { message: describe(e, source) }
+  }
+
+  if profile.first_mistake() is some(message) { fail InvalidProfile { message } }
+  profile
+}
+
+// The library places a syntax error by its byte, which is no help to someone in a text editor.
+fn describe(mistake: json.Error, source: [u8]) -> Text {
+  if mistake.cause is :not_json and mistake.offset is some(offset) {
+    line = source.first_items(offset).count(byte => byte == '\n') + 1
+    return "line {line}: this isn't valid JSON"
+  }
+
+  "{mistake}"
+}
+
+// Finds measurements that are each in range, but can't all be true of one chair.
+fn Profile.first_mistake(self) -> Text? {
+  if @chair.handrim_diameter_mm > @chair.wheel_diameter_mm {
+    return "the handrim is larger than its wheel"
+  }
+
+  @chair.axle_mistake() else @chair.seat_mistake() else @bag_mistake()
+}
+
+fn Chair.axle_mistake(self) -> Text? {
+  if @axle_holes.is_empty() { return "the chair needs at least one axle hole" }
+
+  var names = Set<Text>()
+  for axle in @axle_holes {
+    if not names.add(axle.name) { return "two axle holes are named {axle.name}" }
+    if @caster_forward_mm - axle.forward_mm < min_wheelbase_mm {
+      return "axle hole {axle.name} must be at least {min_wheelbase_mm} mm behind the casters"
+    }
+  }
+
+  none
+}
+
+fn Chair.seat_mistake(self) -> Text? {
+  if @seat_holes.is_empty() { return "the chair needs at least one seat hole" }
+
+  var names = Set<Text>()
+  for seat in @seat_holes {
+    if not names.add(seat.name) { return "two seat holes are named {seat.name}" }
+
+    listed = seat.only_with_axles else continue
+    if listed.is_empty() { return "seat hole {seat.name} fits no axle hole" }
+    for name in listed {
+      if not @axle_holes.any(axle => axle.name == name) {
+        return "seat hole {seat.name} lists axle hole {name}, which the chair doesn't have"
+      }
+    }
+  }
+
+  none
+}
+
+fn Profile.bag_mistake(self) -> Text? {
+  for index, bag in @bags {
+    if @chair.seat_holes.first_where(seat => seat.up_mm + bag.up_mm < 0.0) is some(seat) {
+      return "bag {index + 1} would be below the floor with seat hole {seat.name}"
+    }
+  }
+
+  none
+}
