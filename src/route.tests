@@ -1,0 +1,43 @@
+const header = "name,length_m,slope_pct,tilt_pct,surface\n"
+
+const hill = Stretch {
+  name: "Sé",
+  length_m: 35.0,
+  slope_pct: 6.5,
+  tilt_pct: -2.0,
+  surface: :cobbles,
+}
+
+fn complaint(text: Str) -> Text {
+  _ = parse(text) catch e { return e.message }
+  "accepted"
+}
+
+test "stretches are read in order" {
+  stretches = parse("{header}Sé, 35, 6.5, -2, cobbles\n\n\"Rua, top\",10,0,0,gravel")
+  expect stretches[0] == hill
+  expect stretches.map(stretch => stretch.name) == ["Sé", "Rua, top"]
+}
+
+test "a Portuguese spreadsheet's file is read" {
+  text = "\u{feff}name;length_m;slope_pct;tilt_pct;surface;notes\r\nSé;35;6,5;-2;cobbles;tram\r\n"
+  expect parse(text) == [hill]
+}
+
+test "a mistake is pointed out, and no row is skipped" {
+  expect complaint(header) == "the route has no stretches"
+  expect complaint("") == "name: there's no column with this name, on line 1"
+  expect complaint("{header}a,1,0,0,smooth\nb,1,{each("71", "NaN")},0,smooth")
+    == "slope_pct: must be from -70 to 70 percent, on line 3"
+  expect complaint("{header}a,1,,0,smooth")
+    == "slope_pct: is empty, but must be a number, on line 2"
+  expect complaint("{header}a,0,1,0,smooth")
+    == "length_m: must be from 0.01 to 1,000,000 m, on line 2"
+  expect complaint("{header}a,1,6,5,0,smooth")
+    == "a row has a different number of cells than the header, on line 2"
+  expect complaint("{header}a,1,1,0,ice").starts_with("surface: must be one of the allowed values")
+}
+
+test "on the way back, uphill is downhill and left is right" {
+  expect hill.ground(:back) == Ground { slope_pct: -6.5, tilt_pct: 2.0, surface: :cobbles }
+}
