@@ -1,9 +1,14 @@
 // Inputs that the tests of several modules share.
 
 import ./profile { Profile }
+import ./route { Stretch, Surface }
 
 pub const profile_json: Str = embed "../examples/profile.json"
 
 pub fn example_profile() -> Profile {
   profile.parse(profile_json) catch e { panic("the example is invalid: {e.message}") }
+}
+
+pub fn stretch(slope_pct: F64, tilt_pct: F64 = 0.0, surface: Surface = :asphalt) -> Stretch {
+  Stretch { name: "Rua", length_m: 100.0, slope_pct, tilt_pct, surface }
 }

@@ -1,0 +1,66 @@
+// One setup, taken along the whole route and back.
+
+import ./passage { Passage }
+import ./profile { Profile }
+import ./rig { Rig }
+import ./route { Direction, Stretch }
+import ./setups { Setup }
+
+// One stretch, both ways. A trip has one of these for each stretch, in route order.
+pub data Crossing { out: Passage, back: Passage }
+
+const hardest_to_mark = 3
+
+pub fn Crossing.going(self, direction: Direction) -> Passage {
+  match direction {
+    :out => @out
+    :back => @back
+  }
+}
+
+pub fn Crossing.effort(self) -> Int { max(@out.effort, @back.effort) }
+pub fn Crossing.slips(self) -> Bool { @out.grip is :slips or @back.grip is :slips }
+
+pub fn Crossing.is_beyond_strength(self) -> Bool {
+  @out.is_beyond_strength() or @back.is_beyond_strength()
+}
+
+pub fn ride(profile: Profile, setup: Setup, stretches: [Stretch]) -> List<Crossing> {
+  claim result.size == stretches.size
+  claim every at, stretch in stretches {
+    result[at].out == Passage(Rig(profile, setup), profile.rider, stretch.ground(:out))
+      and result[at].back == Passage(Rig(profile, setup), profile.rider, stretch.ground(:back))
+  }
+
+  loaded = Rig(profile, setup)
+  stretches.map(stretch => Crossing {
+    out: Passage(loaded, profile.rider, stretch.ground(:out)),
+    back: Passage(loaded, profile.rider, stretch.ground(:back)),
+  })
+}
+
+// Returns the position of every stretch that's beyond the rider's strength, in route order.
+pub fn beyond_strength(crossings: [Crossing]) -> List<Size> {
+  claim every at, crossing in crossings {
+    result.has(at) == (crossing.out.effort > 100 or crossing.back.effort > 100)
+  }
+
+  claim every at in result { at < crossings.size }
+  claim every i in 1..result.size { result[i - 1] < result[i] }
+
+  var found = List<Size>()
+  for at, crossing in crossings {
+    if crossing.is_beyond_strength() { found.push(at) }
+  }
+
+  found
+}
+
+// Returns the positions of the few stretches that take the most effort, hardest first. A tie goes
+// to the earlier stretch.
+pub fn hardest(crossings: [Crossing]) -> List<Size> {
+  var positions = List.filled_by(crossings.size, at => Size(at))
+  positions.sort_by_int(at => -crossings[at].effort())
+  positions.truncate(hardest_to_mark)
+  positions
+}
