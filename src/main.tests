@@ -1,0 +1,76 @@
+// These tests run the real main on a simulated machine.
+import server/scenarios { CommandResult, run_command, write_file }
+import ./samples
+
+const example_route: Str = embed "../examples/route.csv"
+const example_report: Str = embed "../examples/report.txt"
+
+fn with_tool(scene: fn()) {
+  files: [(Str, [u8])] = [("me.json", samples.profile_json), ("route.csv", example_route)]
+  scenarios.run(main, autostart: false, files: files, scene)
+}
+
+// Runs the example profile on a route with these rows.
+fn run_on(rows: Str, options: Str = "") -> CommandResult {
+  write_file("other.csv", "name,length_m,slope_pct,tilt_pct,surface\n{rows}")
+  run_command("me.json other.csv {options}")
+}
+
+fn refusal(message: Str) -> CommandResult {
+  CommandResult { exit_code: 2, stderr: "wheelfit: {message}\n" }
+}
+
+test "the example gives the report that's kept beside it" with scenarios {
+  with_tool(() => {
+    expect run_command("me.json route.csv") == CommandResult { stdout: example_report }
+  })
+}
+
+test "a wider margin moves the axle back, until nothing is recommended" with scenarios {
+  with_tool(() => {
+    expect run_command("me.json route.csv --margin 6.5").stdout.starts_with("Recommended: axle A4,")
+    expect run_command("me.json route.csv --margin 6.6").stdout.starts_with("Recommended: axle A3,")
+
+    hopeless = run_command("me.json route.csv --margin 13.4")
+    expect hopeless.exit_code == 1
+    expect hopeless.stdout.starts_with("No setup is recommended: each one misses the 13.4° tipping")
+    expect not hopeless.stdout.contains("best first")
+  })
+}
+
+test "a recommendation carries its warnings" with scenarios {
+  with_tool(() => {
+    lines =
+      run_on("Glória,50,16,0,wet_calcada\nBica,50,-15,0,asphalt").stdout.lines().map(it => Text(it))
+    expect lines[1] == "  Warning: it's beyond your strength on 2 stretches."
+    expect lines[2] == "  Warning: its tires slip on 1 stretch."
+  })
+}
+
+test "the report only mentions a typical center of mass when it used one" with scenarios {
+  with_tool(() => {
+    center = `"kg": 64, "center": {"forward_mm": 150, "up_mm": 250},`
+    write_file("me.json", samples.profile_json.replace(`"kg": 64,`, center))
+    report = run_command("me.json route.csv").stdout
+    expect report.starts_with("Recommended: axle A3, seat low")
+    expect not report.contains("typical")
+  })
+}
+
+test "a name can't send control characters to the terminal" with scenarios {
+  with_tool(() => {
+    write_file("me.json", samples.profile_json.replace(`"high"`, `"\u001b[2J"`))
+    expect not run_on("\u{1b}[2J,50,12,0,wet_calcada").stdout.contains("\u{1b}")
+  })
+}
+
+test "a mistake names its file, and gives no advice" with scenarios {
+  with_tool(() => {
+    expect run_command("nobody.json route.csv") == refusal("nobody.json: no such file or folder")
+    expect run_command("me.json nowhere.csv") == refusal("nowhere.csv: no such file or folder")
+    expect run_command("route.csv me.json") == refusal("route.csv: line 1: this isn't valid JSON")
+    expect run_on("") == refusal("other.csv: the route has no stretches")
+    expect run_command("me.json route.csv --margin 0")
+      == refusal("--margin: must be from 0.1 to 90 degrees (see --help)")
+  })
+}
