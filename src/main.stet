@@ -3,6 +3,7 @@
 import cli
 import io
 import system
+import ./details { Details }
 import ./overview
 import ./passage { Degrees }
 import ./profile { InvalidProfile, Profile }
@@ -49,7 +50,12 @@ fn run(options: Options) -> u8 {
   stretches = read_route(options.route)
   found = ranking.rank(rider_profile, stretches, options.margin)
 
-  report = overview.sections(found, stretches) + [overview.caveats(rider_profile)]
+  // With nothing to recommend, the nearest miss still shows which stretches are the trouble.
+  scores = found.all()
+  shown = scores.first() else panic("every seat hole fits some axle hole")
+  report = overview.sections(found, stretches)
+    + Details(rider_profile, shown.setup, stretches, found.margin).sections()
+    + [overview.caveats(rider_profile)]
   io.with_stdout(add => add(report.join("\n")))
 
   if found.recommended() is none { 1 } else { 0 }

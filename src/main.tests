@@ -47,6 +47,21 @@ test "a recommendation carries its warnings" with scenarios {
   })
 }
 
+test "with nothing to recommend, the nearest miss shows what's too hard" with scenarios {
+  with_tool(() => {
+    report =
+      run_on("Glória,265,17.7,2,wet_calcada\nBaixa,10,0,0,smooth\nBica,50,-35,0,asphalt").stdout
+    expect report.contains("""
+      Beyond your strength with axle A1, seat low (ruled out), in route order
+        1. Glória  out   124%  left pushes 78.9 N, right pushes 92.6 N
+        3. Bica    out   195%  left brakes 135.9 N, right brakes 135.9 N
+        3. Bica    back  230%  left pushes 149.2 N, right pushes 149.2 N
+
+
+      """)
+  })
+}
+
 test "the report only mentions a typical center of mass when it used one" with scenarios {
   with_tool(() => {
     center = `"kg": 64, "center": {"forward_mm": 150, "up_mm": 250},`

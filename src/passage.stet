@@ -31,6 +31,7 @@ pub data Passage {
   effort: Int,  // The percentage of its strength that the harder-worked hand needs.
 }
 
+pub fn Passage.tips(self) -> Bool { @tipping.margin < 0 }
 pub fn Passage.is_beyond_strength(self) -> Bool { @effort > 100 }
 
 // A hand has to push or brake harder than the rider says it can.

@@ -19,6 +19,9 @@ pub fn Ranking.recommended(self) -> Score? {
   @ranked.first()
 }
 
+// The ranked setups, and then those that are ruled out.
+pub fn Ranking.all(self) -> List<Score> { @ranked + @ruled_out }
+
 // Lower is better. Slipping comes first because it's a danger, and not only hard work.
 fn rank_key(scored: Score) -> (Int, Int, Int, Int, Int) {
   (

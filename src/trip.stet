@@ -21,6 +21,10 @@ pub fn Crossing.going(self, direction: Direction) -> Passage {
 pub fn Crossing.effort(self) -> Int { max(@out.effort, @back.effort) }
 pub fn Crossing.slips(self) -> Bool { @out.grip is :slips or @back.grip is :slips }
 
+pub fn Crossing.harder_way(self) -> Direction {
+  if @back.effort > @out.effort { :back } else { :out }
+}
+
 pub fn Crossing.is_beyond_strength(self) -> Bool {
   @out.is_beyond_strength() or @back.is_beyond_strength()
 }
