@@ -1,4 +1,4 @@
-// wheelfit PROFILE ROUTE [--margin DEGREES]
+// wheelfit PROFILE ROUTE [--margin DEGREES] [--axle NAME --seat NAME]
 
 import cli
 import io
@@ -7,8 +7,9 @@ import ./details { Details }
 import ./overview
 import ./passage { Degrees }
 import ./profile { InvalidProfile, Profile }
-import ./ranking
+import ./ranking { Ranking }
 import ./route { InvalidRoute, Route }
+import ./setups { Setup }
 
 // Ranks a wheelchair's axle and seat positions for a hilly route, out and back.
 // Exits with 0 if a setup is recommended, 1 if none keeps the margin, and 2 for a mistake.
@@ -16,10 +17,16 @@ data Options {
   profile: cli.File,   // a JSON file with the chair, the rider and the bags
   route: cli.File,     // a CSV file with name, length_m, slope_pct, tilt_pct and surface
   margin: Margin = 5,  // how many degrees from tipping the chair must stay
-}
+  axle: Text?,         // with --seat, the setup to follow stretch by stretch, in place of the best
+  seat: Text?,         // the seat hole that goes with --axle
+} where (axle is none) == (seat is none), "--axle and --seat go together"
 
 Options is cli.Cli {
-  profile as "PROFILE", route as "ROUTE", margin as "--margin DEGREES"
+  profile as "PROFILE",
+  route as "ROUTE",
+  margin as "--margin DEGREES",
+  axle as "--axle NAME",
+  seat as "--seat NAME"
 }
 
 type Margin = Degrees where 0 < it <= 90, "must be from 0.1 to 90 degrees"
@@ -44,17 +51,26 @@ fn read_route(file: cli.File) -> Route {
   }
 }
 
+fn setup_to_follow(found: Ranking, options: Options) -> Setup {
+  candidates = found.all().map(scored => scored.setup)
+  if options.axle is some(axle) and options.seat is some(seat) {
+    return candidates.first_where(setup => setup.axle.name == axle and setup.seat.name == seat)
+      else fail Mistake { message: "the chair has no setup with axle {axle} and seat {seat}" }
+  }
+
+  // With nothing to recommend, the nearest miss still shows which stretches are the trouble.
+  candidates.first() else panic("every seat hole fits some axle hole")
+}
+
 // Returns the exit code.
 fn run(options: Options) -> u8 {
   rider_profile = read_profile(options.profile)
   stretches = read_route(options.route)
   found = ranking.rank(rider_profile, stretches, options.margin)
 
-  // With nothing to recommend, the nearest miss still shows which stretches are the trouble.
-  scores = found.all()
-  shown = scores.first() else panic("every seat hole fits some axle hole")
+  shown = setup_to_follow(found, options)
   report = overview.sections(found, stretches)
-    + Details(rider_profile, shown.setup, stretches, found.margin).sections()
+    + Details(rider_profile, shown, stretches, found.margin).sections()
     + [overview.caveats(rider_profile)]
   io.with_stdout(add => add(report.join("\n")))
 

@@ -62,6 +62,20 @@ test "with nothing to recommend, the nearest miss shows what's too hard" with sc
   })
 }
 
+test "another setup can be followed, which doesn't recommend it" with scenarios {
+  with_tool(() => {
+    report = run_command("me.json route.csv --axle A5 --seat high").stdout
+    expect report.starts_with("Recommended: axle A4, seat high\n")
+    expect report.contains("Stretch by stretch, with axle A5, seat high (ruled out)\n")
+    expect report.contains("4.5°  may tip backward\n")
+
+    expect run_command("me.json route.csv --axle A5 --seat low")
+      == refusal("the chair has no setup with axle A5 and seat low")
+    expect run_command("me.json route.csv --axle A5")
+      == refusal("--axle and --seat go together (see --help)")
+  })
+}
+
 test "the report only mentions a typical center of mass when it used one" with scenarios {
   with_tool(() => {
     center = `"kg": 64, "center": {"forward_mm": 150, "up_mm": 250},`
