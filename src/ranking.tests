@@ -96,3 +96,27 @@ test "a ranked setup keeps all four wheels down on hills that are steeper by the
     }
   }
 }
+
+test "inputs at the ends of their ranges still get an answer" {
+  var odd = samples.example_profile()
+  odd.chair.wheel_diameter_mm = 2000.0
+  odd.chair.handrim_diameter_mm = 200.0
+  odd.chair.caster_diameter_mm = 40.0
+  odd.chair.rear_track_mm = each(200.0, 2000.0)
+  odd.chair.caster_forward_mm = each(180.0, 2000.0)
+  odd.chair.rear_wheels_kg = 0.0
+  odd.chair.frame.kg = 0.0
+  odd.rider.kg = each(5.0, 500.0)
+  odd.rider.push_n.left = 1
+  odd.bags = [
+    Bag {
+      kg: 500.0,
+      forward_mm: each(-2000.0, 2000.0),
+      up_mm: each(-420.0, 2000.0),
+      left_mm: 2000.0,
+    },
+  ]
+
+  found = rank(odd, [samples.stretch(70.0, 70.0, :gravel), samples.stretch(-70.0, 70.0)], 0.1)
+  expect found.ranked.is_empty() and found.ruled_out.size == 8
+}
