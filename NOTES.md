@@ -17,3 +17,17 @@
 5. The wheel loads and hand forces really would hold my chair steady on that pavement.
 6. Rounding never makes a setup look safer or easier than it is.
 7. A mistake in my files is pointed out, and never turned into advice.
+
+## Other rules
+- A margin that's met exactly is kept, and a force that equals the hand's strength is within it.
+  Both are compared after rounding, to a tenth of a degree and a tenth of a newton.
+- Setups that tie on everything stay in the profile's order, and so do equally hard stretches in the
+  route's.
+- When no setup is recommended, the report follows the nearest miss, and labels it as ruled out.
+- Where a chair would tip, no loads or grip are shown. The hand forces are those at the tipping
+  point, so that the stretch is still listed if it's too hard.
+- A number outside any plausible range is refused, with its range, to catch a wrong unit. Slopes and
+  tilts go up to 70% either way. A strength or a margin has at most one decimal place.
+- A profile is refused if it has an unknown field, two holes of a kind with one name, an axle less
+  than 100 mm behind the casters, a handrim larger than its wheel, or a bag below the floor.
+- A route needs at least one stretch. Columns that it doesn't use are ignored.
