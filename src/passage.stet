@@ -3,7 +3,7 @@
 // Every later decision uses these figures, so that a verdict never disagrees with the number beside
 // it. Margins round down, and forces, effort and grip round up.
 
-import ./balance { Balance }
+import ./balance { Balance, Margins }
 import ./profile { Newtons, Rider, Strength }
 import ./rig { Rig }
 import ./route { Ground }
@@ -41,9 +41,43 @@ pub spec fn overpowers(hands: Hands, rider: Rider) -> Bool {
     or not (-brake.right <= hands.right <= rider.push_n.right)
 }
 
+// The margin for one way of tipping, rounded down.
+pub spec fn margin_toward(margins: Margins, lean: Lean) -> Degrees? {
+  exact = match lean {
+    :backward => margins.backward
+    :forward => margins.forward
+    :left => margins.left
+    :right => margins.right
+  }
+
+  Degrees.from_float(exact, :floor)
+}
+
+// All four ways of tipping have at least this margin.
+pub spec fn all_ways_keep(margins: Margins, margin: Degrees) -> Bool {
+  (margin_toward(margins, :backward) is some(backward) and backward >= margin)
+    and (margin_toward(margins, :forward) is some(forward) and forward >= margin)
+    and (margin_toward(margins, :left) is some(left) and left >= margin)
+    and (margin_toward(margins, :right) is some(right) and right >= margin)
+}
+
+// The tipping has the margin of the way that it names, and no other way has less.
+pub spec fn is_closest(tipping: Tipping, margins: Margins) -> Bool {
+  margin_toward(margins, tipping.lean) == tipping.margin and all_ways_keep(margins, tipping.margin)
+}
+
+// A rear tire needs all the grip that it has, or more.
+pub spec fn loses_grip(solved: Balance) -> Bool {
+  solved.grip_needed.left >= solved.grip_available.left
+    or solved.grip_needed.right >= solved.grip_available.right
+}
+
 pub fn Passage.new(rig: Rig, rider: Rider, ground: Ground) -> Passage {
+  claim is_closest(result.tipping, balance.solve(rig, ground).margins)
+  claim (result.grip is :slips) == loses_grip(balance.solve(rig, ground))
+  claim Newtons.from_float(balance.solve(rig, ground).hands.left, :up) == result.hands.left
+  claim Newtons.from_float(balance.solve(rig, ground).hands.right, :up) == result.hands.right
   claim result.is_beyond_strength() == overpowers(result.hands, rider)
-  claim result.tipping == closest_tipping(balance.solve(rig, ground).margins)
 
   solved = balance.solve(rig, ground)
   hands = Hands { left: round_force(solved.hands.left), right: round_force(solved.hands.right) }
@@ -65,11 +99,8 @@ pub fn Passage.new(rig: Rig, rider: Rider, ground: Ground) -> Passage {
   }
 }
 
-fn closest_tipping(margins: balance.Margins) -> Tipping {
-  claim result.margin <= round_margin(margins.backward)
-  claim result.margin <= round_margin(margins.forward)
-  claim result.margin <= round_margin(margins.left)
-  claim result.margin <= round_margin(margins.right)
+fn closest_tipping(margins: Margins) -> Tipping {
+  claim is_closest(result, margins)
 
   backward = Tipping { margin: round_margin(margins.backward), lean: :backward }
   forward = Tipping { margin: round_margin(margins.forward), lean: :forward }
@@ -84,6 +115,10 @@ fn Tipping.or_closer(self, other: Tipping) -> Tipping {
 
 fn hand_effort(force: Newtons, push: Strength, brake: Strength) -> Int {
   claim (result <= 100) == (-brake <= force <= push)
+
+  // It's the least whole percentage of the hand's strength that covers the force.
+  spec limit = if force < 0 { brake.units } else { push.units }
+  claim (result - 1) * limit < 100 * force.units.abs() <= result * limit
 
   strength = if force >= 0 { push } else { brake }
   (100 * force.units.abs()).ceil_div(strength.units)

@@ -37,6 +37,15 @@ test "the closest way of tipping is named" {
   expect ride(0.0, -20.0).tipping.lean == :left
 }
 
+test "a chair tips once its margin is below zero, by however little" {
+  for (exact, shown) in [(0.0, 0), (0.09, 0), (-0.001, -1)] {
+    margins = Margins { backward: 9.0, forward: 9.0, left: 9.0, right: exact }
+    going = Passage { ..ride(0.0, 0.0), tipping: closest_tipping(margins) }
+    expect going.tipping.margin.units == shown
+    expect going.tips() == (exact < 0.0)
+  }
+}
+
 test "going down wet calçada slips where dry calçada holds" {
   expect ride(-15.0, 0.0, :calcada).grip is :holds(_)
   expect ride(-15.0, 0.0, :wet_calcada).grip == :slips
@@ -63,6 +72,15 @@ test "rounding never flatters, and moves a figure by less than its last digit" (
   ] {
     expect 0.0 <= F64(rounded).abs() - force.abs() <= 0.1
     expect F64(rounded).sign() == force.sign()
+  }
+
+  for (rounded, load) in [
+    (shown.loads.rear_left, exact.rear_loads.left),
+    (shown.loads.rear_right, exact.rear_loads.right),
+    (shown.loads.caster_left, exact.caster_loads.left),
+    (shown.loads.caster_right, exact.caster_loads.right),
+  ] {
+    expect (F64(rounded) - load).abs() <= 0.5
   }
 
   (needed, available) = (exact.grip_needed, exact.grip_available)

@@ -1,6 +1,7 @@
 // The few figures that sum up one setup's trip.
 
-import ./passage { Degrees, Hands, Passage, Tipping }
+import ./balance
+import ./passage { Degrees, Hands, Tipping, all_ways_keep }
 import ./profile { Profile }
 import ./rig { Rig }
 import ./route { Direction, Route, Stretch }
@@ -22,7 +23,7 @@ pub data Score {
   peak_hands: Hands,        // The largest force at each hand, whether it pushes or brakes.
 }
 
-// The setup has at least this tipping margin on every stretch, both out and back.
+// The setup has at least this margin for each way of tipping, on every stretch, both out and back.
 pub spec fn keeps_margin(
   profile: Profile,
   setup: Setup,
@@ -30,9 +31,8 @@ pub spec fn keeps_margin(
   margin: Degrees,
 ) -> Bool {
   every stretch in stretches {
-    Passage(Rig(profile, setup), profile.rider, stretch.ground(:out)).tipping.margin >= margin
-      and Passage(Rig(profile, setup), profile.rider, stretch.ground(:back)).tipping.margin
-        >= margin
+    all_ways_keep(balance.solve(Rig(profile, setup), stretch.ground(:out)).margins, margin)
+      and all_ways_keep(balance.solve(Rig(profile, setup), stretch.ground(:back)).margins, margin)
   }
 }
 
