@@ -1,8 +1,10 @@
 // The few figures that sum up one setup's trip.
 
 import ./balance
-import ./passage { Degrees, Hands, Tipping, all_ways_keep }
-import ./profile { Profile }
+import ./passage {
+  Degrees, Hands, Passage, Tipping, all_ways_keep, is_closest, loses_grip, overpowers,
+}
+import ./profile { Profile, Rider }
 import ./rig { Rig }
 import ./route { Direction, Route, Stretch }
 import ./setups { Setup }
@@ -36,6 +38,17 @@ pub spec fn keeps_margin(
   }
 }
 
+// A tire slips on this stretch, whether out or back.
+pub spec fn slips_on(rig: Rig, stretch: Stretch) -> Bool {
+  loses_grip(balance.solve(rig, stretch.ground(:out)))
+    or loses_grip(balance.solve(rig, stretch.ground(:back)))
+}
+
+// A hand needs more than its strength on this stretch, going this way.
+pub spec fn is_too_hard(rig: Rig, rider: Rider, stretch: Stretch, direction: Direction) -> Bool {
+  overpowers(Passage(rig, rider, stretch.ground(direction)).hands, rider)
+}
+
 pub fn Score.margin(self) -> Degrees { @closest_call.tipping.margin }
 
 pub fn Score.new(profile: Profile, setup: Setup, stretches: Route) -> Score {
@@ -44,24 +57,43 @@ pub fn Score.new(profile: Profile, setup: Setup, stretches: Route) -> Score {
     (result.margin() >= margin) == keeps_margin(profile, setup, stretches, margin)
   }
 
+  spec rig = Rig(profile, setup)
+  claim result.slipping_stretches == stretches.count(stretch => slips_on(rig, stretch))
+  claim result.stretches_beyond_strength == stretches.count(stretch => {
+    is_too_hard(rig, profile.rider, stretch, :out)
+      or is_too_hard(rig, profile.rider, stretch, :back)
+  })
+
+  claim result.peak_effort == peak_effort(trip.ride(profile, setup, stretches))
+
+  // The closest call names a stretch and a direction where the margin really is that small.
+  spec call = result.closest_call
+  claim call.at < stretches.size
+    and is_closest(
+      call.tipping,
+      balance.solve(rig, stretches[call.at].ground(call.direction)).margins,
+    )
+
   crossings = trip.ride(profile, setup, stretches)
-  var peak_effort = 0, peak_hands = Hands { left: 0, right: 0 }
-  for crossing in crossings {
-    peak_effort = max(peak_effort, crossing.effort())
-    for hands in [crossing.out.hands, crossing.back.hands] {
-      peak_hands.left = max(peak_hands.left, hands.left.abs())
-      peak_hands.right = max(peak_hands.right, hands.right.abs())
-    }
+  prove every at, stretch in stretches {
+    (crossings[at].out.effort > 100) == is_too_hard(rig, profile.rider, stretch, :out)
+      and (crossings[at].back.effort > 100) == is_too_hard(rig, profile.rider, stretch, :back)
   }
+
+  prove crossings.count(crossing => crossing.out.effort > 100 or crossing.back.effort > 100)
+    == stretches.count(stretch => {
+      is_too_hard(rig, profile.rider, stretch, :out)
+        or is_too_hard(rig, profile.rider, stretch, :back)
+    })
 
   Score {
     setup,
     closest_call: closest_call(crossings),
     slipping_stretches: crossings.count(crossing => crossing.slips()),
     stretches_beyond_strength: trip.beyond_strength(crossings).size,
-    peak_effort,
+    peak_effort: peak_effort(crossings),
     average_effort: average_effort(stretches, crossings),
-    peak_hands,
+    peak_hands: peak_hands(crossings),
   }
 }
 
@@ -86,6 +118,29 @@ fn closest_call(crossings: [Crossing]) -> ClosestCall {
   }
 
   closest
+}
+
+fn peak_effort(crossings: [Crossing]) -> Int {
+  claim every crossing in crossings { result >= max(crossing.out.effort, crossing.back.effort) }
+  claim result == 0 or any crossing in crossings {
+    result == crossing.out.effort or result == crossing.back.effort
+  }
+
+  var peak = 0
+  for crossing in crossings { peak = max(peak, crossing.effort()) }
+  peak
+}
+
+fn peak_hands(crossings: [Crossing]) -> Hands {
+  var peak = Hands { left: 0, right: 0 }
+  for crossing in crossings {
+    for hands in [crossing.out.hands, crossing.back.hands] {
+      peak.left = max(peak.left, hands.left.abs())
+      peak.right = max(peak.right, hands.right.abs())
+    }
+  }
+
+  peak
 }
 
 fn average_effort(stretches: Route, crossings: [Crossing]) -> Percent {

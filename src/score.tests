@@ -23,6 +23,27 @@ test "a stretch counts once, even if it's trouble both ways" {
   expect found.stretches_beyond_strength == 3
 }
 
+test "a stretch that slips only on the way down counts, whether that's out or back" {
+  hill = samples.stretch(each(-15.0, 15.0), surface: :wet_calcada)
+  crossing = crossing_of(hill)
+  expect (crossing.out.grip is :slips) == (hill.slope_pct < 0.0)
+  expect (crossing.back.grip is :slips) == (hill.slope_pct > 0.0)
+  expect score_of([samples.stretch(0.0), hill]).slipping_stretches == 1
+}
+
+test "the peak at each hand may come on either way" {
+  tilted = samples.stretch(each(-3.0, 3.0), each(-12.0, 12.0), :smooth)
+  crossing = crossing_of(tilted)
+  peaks = score_of([tilted, samples.stretch(0.0)]).peak_hands
+  expect peaks.left == max(crossing.out.hands.left.abs(), crossing.back.hands.left.abs())
+  expect peaks.right == max(crossing.out.hands.right.abs(), crossing.back.hands.right.abs())
+}
+
+test "the average effort rounds up" {
+  (flat, hill) = (samples.stretch(0.0), Stretch { ..samples.stretch(5.0), length_m: 0.01 })
+  expect score_of([flat, hill]).average_effort == score_of([flat]).average_effort + 0.1
+}
+
 test "the peaks are the worst of the trip, and the average goes by distance" {
   (flat, hill) = (Stretch { ..samples.stretch(0.0), length_m: 400.0 }, samples.stretch(-8.0, 3.0))
   (easy, hard) = (crossing_of(flat), crossing_of(hill))

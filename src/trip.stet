@@ -51,6 +51,8 @@ pub fn beyond_strength(crossings: [Crossing]) -> List<Size> {
 
   claim every at in result { at < crossings.size }
   claim every i in 1..result.size { result[i - 1] < result[i] }
+  claim result.size
+    == crossings.count(crossing => crossing.out.effort > 100 or crossing.back.effort > 100)
 
   var found = List<Size>()
   for at, crossing in crossings {
@@ -60,11 +62,36 @@ pub fn beyond_strength(crossings: [Crossing]) -> List<Size> {
   found
 }
 
+spec fn is_harder(crossings: [Crossing], at: Int, other: Int) -> Bool {
+  effort = max(crossings[at].out.effort, crossings[at].back.effort)
+  other_effort = max(crossings[other].out.effort, crossings[other].back.effort)
+  effort > other_effort or (effort == other_effort and at < other)
+}
+
 // Returns the positions of the few stretches that take the most effort, hardest first. A tie goes
 // to the earlier stretch.
 pub fn hardest(crossings: [Crossing]) -> List<Size> {
+  claim result.size == min(crossings.size, 3)
+  claim every at in result { at < crossings.size }
+  claim every i in 1..result.size { is_harder(crossings, result[i - 1], result[i]) }
+  claim every other in 0..crossings.size {
+    result.has(other) or every at in result { is_harder(crossings, at, other) }
+  }
+
   var positions = List.filled_by(crossings.size, at => Size(at))
-  positions.sort_by_int(at => -crossings[at].effort())
+  spec in_route_order = positions
+  positions.sort_by(at => -crossings[at].effort())
+  prove every at in 0..crossings.size { in_route_order[at] == at and positions.has(at) }
+  prove every j in 0..positions.size {
+    every i in 0..j {
+      -crossings[positions[i]].effort() <= -crossings[positions[j]].effort()
+    }
+  }
+
+  prove every j in 0..positions.size {
+    every i in 0..j { is_harder(crossings, positions[i], positions[j]) }
+  }
+
   positions.truncate(hardest_to_mark)
   positions
 }
