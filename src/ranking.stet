@@ -1,7 +1,7 @@
 // Which setups may be recommended, and in what order.
 
 import ./passage { Degrees }
-import ./profile { Profile }
+import ./profile { Chair, Profile }
 import ./route { Route }
 import ./score { Score, keeps_margin }
 import ./setups { is_real }
@@ -21,6 +21,25 @@ pub fn Ranking.recommended(self) -> Score? {
 
 // The ranked setups, and then those that are ruled out.
 pub fn Ranking.all(self) -> List<Score> { @ranked + @ruled_out }
+
+// The order that README.md gives. Two setups tie if neither is better.
+pub spec fn is_better(one: Score, other: Score) -> Bool {
+  if one.slipping_stretches != other.slipping_stretches {
+    one.slipping_stretches < other.slipping_stretches
+  } else if one.stretches_beyond_strength != other.stretches_beyond_strength {
+    one.stretches_beyond_strength < other.stretches_beyond_strength
+  } else if one.peak_effort != other.peak_effort {
+    one.peak_effort < other.peak_effort
+  } else if one.average_effort != other.average_effort {
+    one.average_effort < other.average_effort
+  } else {
+    one.margin() > other.margin()
+  }
+}
+
+spec fn is_listed_before(chair: Chair, one: Score, other: Score) -> Bool {
+  appears_before(setups.available(chair), one.setup, other.setup)
+}
 
 // Lower is better. Slipping comes first because it's a danger, and not only hard work.
 fn rank_key(scored: Score) -> (Int, Int, Int, Int, Int) {
@@ -58,16 +77,61 @@ pub fn rank(profile: Profile, stretches: Route, margin: Degrees) -> Ranking {
     }
   }
 
-  claim every i in 0..result.ranked.size {
-    every j in i..result.ranked.size { rank_key(result.ranked[i]) <= rank_key(result.ranked[j]) }
+  // None is listed twice, and each has its own figures.
+  claim result.ranked.size + result.ruled_out.size == setups.available(profile.chair).size
+  claim every scored in result.ranked { identical(scored, Score(profile, scored.setup, stretches)) }
+  claim every scored in result.ruled_out {
+    identical(scored, Score(profile, scored.setup, stretches))
+  }
+
+  // The best comes first, and setups that tie on everything stay in the profile's order.
+  claim every j, later in result.ranked {
+    every i in 0..j {
+      not is_better(later, result.ranked[i])
+        and (is_better(result.ranked[i], later)
+          or is_listed_before(profile.chair, result.ranked[i], later))
+    }
+  }
+
+  // The nearest miss comes first, and equal misses stay in the profile's order.
+  claim every j, later in result.ruled_out {
+    every i in 0..j {
+      result.ruled_out[i].margin() >= later.margin()
+        and (result.ruled_out[i].margin() > later.margin()
+          or is_listed_before(profile.chair, result.ruled_out[i], later))
+    }
   }
 
   scores = setups.available(profile.chair).map(setup => Score(profile, setup, stretches))
   Ranking {
     margin,
-    ranked: scores.filter(scored => scored.margin() >= margin).sorted_by(rank_key),
-    ruled_out: scores
-      .filter(scored => scored.margin() < margin)
-      .sorted_by(scored => -scored.margin().units),
+    ranked: best_first(scores, margin),
+    ruled_out: nearest_miss_first(scores, margin),
   }
+}
+
+// Returns the scores that keep the margin.
+fn best_first(scores: [Score], margin: Degrees) -> List<Score> {
+  claim is_permutation(result, scores.filter(scored => scored.margin() >= margin))
+  claim every j, later in result {
+    every i in 0..j {
+      not is_better(later, result[i])
+        and (is_better(result[i], later) or appears_before(scores, result[i], later))
+    }
+  }
+
+  scores.filter(scored => scored.margin() >= margin).sorted_by(rank_key)
+}
+
+// Returns the scores that miss the margin.
+fn nearest_miss_first(scores: [Score], margin: Degrees) -> List<Score> {
+  claim is_permutation(result, scores.filter(scored => scored.margin() < margin))
+  claim every j, later in result {
+    every i in 0..j {
+      result[i].margin() >= later.margin()
+        and (result[i].margin() > later.margin() or appears_before(scores, result[i], later))
+    }
+  }
+
+  scores.filter(scored => scored.margin() < margin).sorted_by(scored => -scored.margin().units)
 }

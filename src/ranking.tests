@@ -1,5 +1,5 @@
 import ./balance
-import ./profile { Bag }
+import ./profile { AxleHole, Bag, SeatHole }
 import ./rig { Rig }
 import ./route { Ground, Stretch, Surface }
 import ./samples
@@ -55,6 +55,22 @@ test "slipping counts most, then strength, peak effort, average effort and margi
   ]
 
   expect best_first.reversed().sorted_by(rank_key) == best_first
+}
+
+test "setups that tie on everything stay in the profile's order, ranked or ruled out" {
+  var twins = samples.example_profile()
+  twins.chair.axle_holes = ["m", "z", "a"].map(name => AxleHole { name, forward_mm: 30.0 })
+  twins.chair.seat_holes = ["y", "b"].map(name => SeatHole { name, forward_mm: 0.0, up_mm: 440.0 })
+
+  in_order = "m y, m b, z y, z b, a y, a b"
+  expect names(rank(twins, [samples.stretch(5.0)], 5).ranked) == in_order
+  expect names(rank(twins, [samples.stretch(5.0)], 45).ruled_out) == in_order
+}
+
+test "setups that slip going down rank last, whether that's out or back" {
+  hill = samples.stretch(each(-15.0, 15.0), surface: :wet_calcada)
+  ranked = rank_example(hill, 1).ranked
+  expect ranked.map(scored => scored.slipping_stretches) == [0, 0, 1, 1, 1, 1, 1, 1]
 }
 
 type Slope = Int where -25 <= it <= 25
