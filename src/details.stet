@@ -3,13 +3,21 @@
 import unicode
 import ./passage { Degrees, Passage }
 import ./profile { Newtons, Profile }
+import ./rig { Rig }
 import ./route { Direction, Stretch }
+import ./score { keeps_margin }
 import ./setups { Setup }
-import ./trip { Crossing }
+import ./trip { Crossing, Leg, comes_before, is_too_hard }
 import ./wording { section, setup_name, stretch_name }
 
 // One setup's trip, with what's needed to describe it.
-pub type Details { setup: Setup, stretches: [Stretch], crossings: List<Crossing>, margin: Degrees }
+pub type Details {
+  setup: Setup,
+  stretches: [Stretch],
+  crossings: List<Crossing>,
+  margin: Degrees,
+  pub readonly too_hard: List<Leg>,
+}
 
 pub fn Details.new(
   profile: Profile,
@@ -19,16 +27,41 @@ pub fn Details.new(
 ) -> Details {
   from stretches
 
-  Details { setup, stretches, crossings: trip.ride(profile, setup, stretches), margin }
+  // The label agrees with the ranking, which goes by the same rule.
+  claim result.title()
+    == if keeps_margin(profile, setup, stretches, margin) {
+      setup_name(setup)
+    } else {
+      "{setup_name(setup)} (ruled out)"
+    }
+
+  spec rig = Rig(profile, setup)
+  claim every at, stretch in stretches {
+    result.too_hard.has(Leg { at, direction: :out })
+        == is_too_hard(rig, profile.rider, stretch, :out)
+      and result.too_hard.has(Leg { at, direction: :back })
+        == is_too_hard(rig, profile.rider, stretch, :back)
+  }
+
+  claim every leg in result.too_hard { leg.at < stretches.size }
+  claim every i in 1..result.too_hard.size {
+    comes_before(result.too_hard[i - 1], result.too_hard[i])
+  }
+
+  crossings = trip.ride(profile, setup, stretches)
+  too_hard = trip.legs_beyond_strength(crossings)
+  Details { setup, stretches, crossings, margin, too_hard }
 }
 
 // Returns the sections, each of which ends with a newline.
 pub fn Details.sections(self) -> List<Text> {
+  claim result.has(@beyond_strength_table())
+
   hardest = trip.hardest(@crossings)
   [@stretch_table(hardest), @hardest_table(hardest), @beyond_strength_table()]
 }
 
-fn Details.title(self) -> Text {
+pub fn Details.title(self) -> Text {
   is_ruled_out = @crossings.any(crossing => @is_tippy(crossing.out) or @is_tippy(crossing.back))
   if is_ruled_out { "{setup_name(@setup)} (ruled out)" } else { setup_name(@setup) }
 }
@@ -78,6 +111,12 @@ fn grip_used(grip: passage.Grip) -> Text {
 fn pair(left: Str, right: Str, width: Size) -> Text { "{left} / {right.pad_start(width)}" }
 
 fn Details.warnings(self, going: Passage) -> List<Text> {
+  spec tipping = going.tipping
+  claim result.has("tips {tipping.lean.name}") == (tipping.margin < 0)
+  claim result.has("may tip {tipping.lean.name}") == (0 <= tipping.margin < @margin)
+  claim result.has("slips") == (going.grip is :slips)
+  claim result.has("too hard") == (going.effort > 100)
+
   var found = List<Text>()
   if going.tips() {
     found.push("tips {going.tipping.lean.name}")
@@ -91,25 +130,33 @@ fn Details.warnings(self, going: Passage) -> List<Text> {
 }
 
 fn Details.hardest_table(self, hardest: [Size]) -> Text {
-  rows = hardest.map(at => {
-    direction = @crossings[at].harder_way()
-    effort_row(stretch_name(@stretches, at), direction, @crossings[at].going(direction))
-  })
-
+  rows = hardest.map(at => @leg_row(Leg { at, direction: @crossings[at].harder_way() }))
   effort_section("Hardest stretches", rows)
 }
 
-fn Details.beyond_strength_table(self) -> Text {
-  var rows = List<List<Text>>()
-  for at in trip.beyond_strength(@crossings) {
-    for direction in Direction.all {
-      going = @crossings[at].going(direction)
-      if going.is_beyond_strength() {
-        rows.push(effort_row(stretch_name(@stretches, at), direction, going))
-      }
-    }
+fn Details.beyond_strength_rows(self) -> List<List<Text>> {
+  claim result.size == @too_hard.size
+  claim every i, leg in @too_hard {
+    result[i].size >= 2
+      and result[i][0] == stretch_name(@stretches, leg.at)
+      and result[i][1] == leg.direction.name
   }
 
+  @too_hard.map(leg => @leg_row(leg))
+}
+
+pub fn Details.beyond_strength_table(self) -> Text {
+  claim result
+    == if @too_hard.is_empty() {
+      "No stretch is beyond your strength with {@title()}.\n"
+    } else {
+      effort_section(
+        "Beyond your strength with {@title()}, in route order",
+        @beyond_strength_rows(),
+      )
+    }
+
+  rows = @beyond_strength_rows()
   if rows.is_empty() {
     return "No stretch is beyond your strength with {@title()}.\n"
   }
@@ -121,10 +168,11 @@ fn effort_section(title: Str, rows: [List<Text>]) -> Text {
   section(title, rows, [:left, :left, :right])
 }
 
-fn effort_row(name: Str, direction: Direction, going: Passage) -> List<Text> {
+fn Details.leg_row(self, leg: Leg) -> List<Text> {
+  going = @crossings[leg.at].going(leg.direction)
   [
-    name,
-    direction.name,
+    stretch_name(@stretches, leg.at),
+    leg.direction.name,
     "{going.effort}%",
     "left {action(going.hands.left)}, right {action(going.hands.right)}",
   ]

@@ -1,3 +1,5 @@
+import ./profile { HandStrength }
+import ./route { Surface }
 import ./samples
 
 fn details_of(stretches: [Stretch]) -> Details {
@@ -16,24 +18,61 @@ test "each danger is named beside its stretch, and a tipping chair shows no load
   expect rows[3] == "back - - 149.2 / 149.2 230% - -0.8° tips backward, too hard"
 }
 
-// With the example's rider, a gentle stretch is easy, a hill is too hard to climb, and a cliff is
-// too hard to brake on as well.
-table Kind | slope_pct: F64 | too_hard: [Str] {
-  gentle   | 3.0            | []
-  climb    | 16.0           | ["out"]
-  descent  | -16.0          | ["back"]
-  cliff    | 30.0           | ["out", "back"]
+test "a setup is labeled exactly when it misses the margin, out or back" {
+  example = samples.example_profile()
+  setup = setups.available(example.chair)[0]
+  slope = each(14.0, -14.0)
+  hill = [samples.stretch(slope)]
+
+  // Climbing this hill leaves 10.5°, and going down it leaves more.
+  met = Details(example, setup, hill, 10.5)
+  expect met.title() == "axle A1, seat low"
+  expect met.sections().all(text => not text.contains("tip") and not text.contains("ruled out"))
+
+  missed = Details(example, setup, hill, 10.6)
+  expect missed.title() == "axle A1, seat low (ruled out)"
+  expect rows_of(missed.stretch_table([]))[2..4].map(row => row.contains("10.5° may tip backward"))
+    == [slope > 0.0, slope < 0.0]
 }
 
-test "the printed list has every passage that's beyond the rider, in route order" (
-  kinds: List<Kind>,
-) {
+// This rider pushes well and brakes badly. A gentle stretch is easy, a hill is only too hard to
+// brake on, and a cliff is too hard to climb as well. A rough hill is only too hard to climb.
+const weak_brake = HandStrength { left: 30, right: 30 }
+
+table Kind      | slope_pct: F64 | surface: Surface | too_hard: [Str] {
+  gentle        | 3.0            | :asphalt         | []
+  climb         | 10.0           | :asphalt         | ["back brakes"]
+  descent       | -10.0          | :asphalt         | ["out brakes"]
+  rough_climb   | 11.0           | :gravel          | ["out pushes"]
+  rough_descent | -11.0          | :gravel          | ["back pushes"]
+  cliff         | 30.0           | :asphalt         | ["out pushes", "back brakes"]
+}
+
+fn expect_listed(kinds: [Kind]) {
   var expected = List<Text>()
   for at, kind in kinds {
     for way in kind.too_hard { expected.push("{at + 1}. Rua {way}") }
   }
 
-  stretches = kinds.map(kind => samples.stretch(kind.slope_pct))
-  rows = rows_of(details_of(stretches).beyond_strength_table())
-  expect rows.map(row => row.words().list()[..3].join(" ")) == expected
+  var example = samples.example_profile()
+  example.rider.brake_n = weak_brake
+  stretches = kinds.map(kind => samples.stretch(kind.slope_pct, surface: kind.surface))
+  followed = Details(example, setups.available(example.chair)[0], stretches, 5)
+  listed = rows_of(followed.beyond_strength_table()).map(row => {
+    words = row.words().list()
+    "{words[..3].join(" ")} {words[5]}"
+  })
+
+  expect listed == expected
+}
+
+test "the printed list has every passage that's beyond the rider, in route order" (
+  kinds: List<Kind>,
+) {
+  expect_listed(kinds)
+}
+
+test "a stretch that's too hard is listed each time that it's repeated" {
+  (kind, between) = (each(Kind.all), each(Kind.all))
+  expect_listed([kind, kind, between, kind])
 }

@@ -8,7 +8,7 @@ import ./profile { Profile, Rider }
 import ./rig { Rig }
 import ./route { Direction, Route, Stretch }
 import ./setups { Setup }
-import ./trip { Crossing }
+import ./trip { Crossing, is_too_hard }
 
 pub type Percent = Decimal(1)
 
@@ -44,11 +44,6 @@ pub spec fn slips_on(rig: Rig, stretch: Stretch) -> Bool {
     or loses_grip(balance.solve(rig, stretch.ground(:back)))
 }
 
-// A hand needs more than its strength on this stretch, going this way.
-pub spec fn is_too_hard(rig: Rig, rider: Rider, stretch: Stretch, direction: Direction) -> Bool {
-  overpowers(Passage(rig, rider, stretch.ground(direction)).hands, rider)
-}
-
 pub fn Score.margin(self) -> Degrees { @closest_call.tipping.margin }
 
 pub fn Score.new(profile: Profile, setup: Setup, stretches: Route) -> Score {
@@ -75,11 +70,6 @@ pub fn Score.new(profile: Profile, setup: Setup, stretches: Route) -> Score {
     )
 
   crossings = trip.ride(profile, setup, stretches)
-  prove every at, stretch in stretches {
-    (crossings[at].out.effort > 100) == is_too_hard(rig, profile.rider, stretch, :out)
-      and (crossings[at].back.effort > 100) == is_too_hard(rig, profile.rider, stretch, :back)
-  }
-
   prove crossings.count(crossing => crossing.out.effort > 100 or crossing.back.effort > 100)
     == stretches.count(stretch => {
       is_too_hard(rig, profile.rider, stretch, :out)

@@ -1,13 +1,16 @@
 // One setup, taken along the whole route and back.
 
-import ./passage { Passage }
-import ./profile { Profile }
+import ./passage { Passage, overpowers }
+import ./profile { Profile, Rider }
 import ./rig { Rig }
 import ./route { Direction, Stretch }
 import ./setups { Setup }
 
 // One stretch, both ways. A trip has one of these for each stretch, in route order.
 pub data Crossing { out: Passage, back: Passage }
+
+// One stretch, going one way. `at` is the stretch's position in the route.
+pub data Leg { at: Size, direction: Direction }
 
 const hardest_to_mark = 3
 
@@ -29,11 +32,22 @@ pub fn Crossing.is_beyond_strength(self) -> Bool {
   @out.is_beyond_strength() or @back.is_beyond_strength()
 }
 
+// A hand needs more than its strength on this stretch, going this way.
+pub spec fn is_too_hard(rig: Rig, rider: Rider, stretch: Stretch, direction: Direction) -> Bool {
+  overpowers(Passage(rig, rider, stretch.ground(direction)).hands, rider)
+}
+
 pub fn ride(profile: Profile, setup: Setup, stretches: [Stretch]) -> List<Crossing> {
   claim result.size == stretches.size
   claim every at, stretch in stretches {
     result[at].out == Passage(Rig(profile, setup), profile.rider, stretch.ground(:out))
       and result[at].back == Passage(Rig(profile, setup), profile.rider, stretch.ground(:back))
+  }
+
+  spec rig = Rig(profile, setup)
+  claim every at, stretch in stretches {
+    (result[at].out.effort > 100) == is_too_hard(rig, profile.rider, stretch, :out)
+      and (result[at].back.effort > 100) == is_too_hard(rig, profile.rider, stretch, :back)
   }
 
   loaded = Rig(profile, setup)
@@ -60,6 +74,30 @@ pub fn beyond_strength(crossings: [Crossing]) -> List<Size> {
   }
 
   found
+}
+
+// Returns every leg that's beyond the rider's strength, in route order, with out before back.
+pub fn legs_beyond_strength(crossings: [Crossing]) -> List<Leg> {
+  claim every at, crossing in crossings {
+    result.has(Leg { at, direction: :out }) == (crossing.out.effort > 100)
+      and result.has(Leg { at, direction: :back }) == (crossing.back.effort > 100)
+  }
+
+  claim every leg in result { leg.at < crossings.size }
+  claim every i in 1..result.size { comes_before(result[i - 1], result[i]) }
+
+  var legs = List<Leg>()
+  for at in beyond_strength(crossings) {
+    crossing = crossings[at]
+    if crossing.out.is_beyond_strength() { legs.push(Leg { at, direction: :out }) }
+    if crossing.back.is_beyond_strength() { legs.push(Leg { at, direction: :back }) }
+  }
+
+  legs
+}
+
+pub spec fn comes_before(leg: Leg, later: Leg) -> Bool {
+  leg.at < later.at or (leg.at == later.at and leg.direction is :out and later.direction is :back)
 }
 
 spec fn is_harder(crossings: [Crossing], at: Int, other: Int) -> Bool {
