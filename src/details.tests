@@ -1,14 +1,11 @@
 import ./profile { HandStrength }
 import ./route { Surface }
-import ./samples
+import ./samples { rows_of }
 
 fn details_of(stretches: [Stretch]) -> Details {
   example = samples.example_profile()
   Details(example, setups.available(example.chair)[0], stretches, 5)
 }
-
-// Returns the lines of a section below its title, with single spaces between their words.
-fn rows_of(text: Str) -> List<Text> { text.lines()[1..].map(line => line.words().list().join(" ")) }
 
 test "each danger is named beside its stretch, and a tipping chair shows no loads" {
   rows = rows_of(details_of([samples.stretch(-35.0)]).stretch_table([]))

@@ -8,13 +8,31 @@ import ./wording { section, setup_name, stretch_name }
 
 // Returns the sections, each of which ends with a newline.
 pub fn sections(found: Ranking, stretches: [Stretch]) -> List<Text> {
+  claim result.size > 0 and is_verdict(result[0], found)
+
   var parts: List<Text> = [verdict(found)]
   if not found.ranked.is_empty() { parts.push(ranked_table(found)) }
   if not found.ruled_out.is_empty() { parts.push(ruled_out_table(found, stretches)) }
   parts
 }
 
+// The text names the best setup, with each warning that it's due, or says that there is none.
+pub spec fn is_verdict(text: [u8], found: Ranking) -> Bool {
+  best = found.ranked.first() else return text.starts_with("No setup is recommended")
+  (too_hard, slipping) = (best.stretches_beyond_strength, best.slipping_stretches)
+  text
+    == "Recommended: {setup_name(best.setup)}\n"
+      + (if too_hard > 0 {
+        "  Warning: it's beyond your strength on {count(too_hard)}.\n"
+      } else {
+        ""
+      })
+      + (if slipping > 0 { "  Warning: its tires slip on {count(slipping)}.\n" } else { "" })
+}
+
 fn verdict(found: Ranking) -> Text {
+  claim is_verdict(result, found)
+
   best = found.recommended()
     else return "No setup is recommended: each one misses the {found.margin}° tipping margin.\n"
 

@@ -12,3 +12,8 @@ pub fn example_profile() -> Profile {
 pub fn stretch(slope_pct: F64, tilt_pct: F64 = 0.0, surface: Surface = :asphalt) -> Stretch {
   Stretch { name: "Rua", length_m: 100.0, slope_pct, tilt_pct, surface }
 }
+
+// Returns the lines of a section below its title, with single spaces between their words.
+pub fn rows_of(text: Str) -> List<Text> {
+  text.lines()[1..].map(line => line.words().list().join(" "))
+}
