@@ -4,11 +4,12 @@ import cli
 import io
 import system
 import ./details { Details }
-import ./overview
+import ./overview { is_verdict }
 import ./passage { Degrees }
 import ./profile { InvalidProfile, Profile }
 import ./ranking { Ranking }
 import ./route { InvalidRoute, Route }
+import ./score { keeps_margin }
 import ./setups { Setup }
 
 // Ranks a wheelchair's axle and seat positions for a hilly route, out and back.
@@ -34,6 +35,12 @@ type Margin = Degrees where 0 < it <= 90, "must be from 0.1 to 90 degrees"
 data Mistake { message: Text }
 
 fn read_profile(file: cli.File) -> Profile {
+  claim if succeeds {
+    any io.read(path, _) returned source {
+      path == file.path() and profile.parse(source) returns parsed and identical(parsed, result)
+    }
+  }
+
   profile.parse(io.read(file.path())) catch e {
     fail match e {
       io.Error(unread) => Mistake { message: "{file}: {unread.reason}" }
@@ -43,6 +50,12 @@ fn read_profile(file: cli.File) -> Profile {
 }
 
 fn read_route(file: cli.File) -> Route {
+  claim if succeeds {
+    any io.read_text(path, _) returned text {
+      path == file.path() and route.parse(text) returns parsed and identical(parsed, result)
+    }
+  }
+
   route.parse(io.read_text(file.path())) catch e {
     fail match e {
       io.Error(unread) => Mistake { message: "{file}: {unread.reason}" }
@@ -52,6 +65,8 @@ fn read_route(file: cli.File) -> Route {
 }
 
 fn setup_to_follow(found: Ranking, options: Options) -> Setup {
+  claim if succeeds { is_followed(result, found, options) }
+
   candidates = found.all().map(scored => scored.setup)
   if options.axle is some(axle) and options.seat is some(seat) {
     return candidates.first_where(setup => setup.axle.name == axle and setup.seat.name == seat)
@@ -62,22 +77,87 @@ fn setup_to_follow(found: Ranking, options: Options) -> Setup {
   candidates.first() else panic("every seat hole fits some axle hole")
 }
 
-// Returns the exit code.
-fn run(options: Options) -> u8 {
-  rider_profile = read_profile(options.profile)
-  stretches = read_route(options.route)
-  found = ranking.rank(rider_profile, stretches, options.margin)
+// The setup is the one that was asked for, or else the best, or else the nearest miss.
+spec fn is_followed(setup: Setup, found: Ranking, options: Options) -> Bool {
+  if options.axle is some(axle) and options.seat is some(seat) {
+    setup.axle.name == axle
+      and setup.seat.name == seat
+      and any scored in found.ranked + found.ruled_out { identical(scored.setup, setup) }
+  } else {
+    (found.ranked + found.ruled_out).first() is some(first) and identical(first.setup, setup)
+  }
+}
 
+// What the rider is told. The sections are printed with a blank line between them.
+data Advice { sections: List<Text>, shown: Setup, exit_code: u8 }
+
+fn advise(rider_profile: Profile, stretches: Route, options: Options) -> Advice {
+  spec chair = rider_profile.chair
+  spec has_safe_setup = any setup in setups.available(chair) {
+    keeps_margin(rider_profile, setup, stretches, options.margin)
+  }
+
+  claim if succeeds {
+    result.exit_code == if has_safe_setup { 0 } else { 1 }
+  }
+
+  claim if options.axle is none { succeeds }
+
+  // The report opens with the verdict of a ranking that goes by the rider's own margin.
+  claim if succeeds {
+    result.sections.size > 0
+      and is_verdict(result.sections[0], ranking.rank(rider_profile, stretches, options.margin))
+      and is_followed(result.shown, ranking.rank(rider_profile, stretches, options.margin), options)
+  }
+
+  // It has all the details of the setup that it follows, which go by the same margin.
+  claim if succeeds {
+    every text in Details(rider_profile, result.shown, stretches, options.margin).sections() {
+      result.sections.has(text)
+    }
+  }
+
+  found = ranking.rank(rider_profile, stretches, options.margin)
   shown = setup_to_follow(found, options)
-  report = overview.sections(found, stretches)
+  sections = overview.sections(found, stretches)
     + Details(rider_profile, shown, stretches, found.margin).sections()
     + [overview.caveats(rider_profile)]
-  io.with_stdout(add => add(report.join("\n")))
+  Advice { sections, shown, exit_code: if found.recommended() is none { 1 } else { 0 } }
+}
 
-  if found.recommended() is none { 1 } else { 0 }
+// Returns the exit code.
+fn run(options: Options) -> u8 {
+  // It prints the advice for what's in the two files, and nothing else.
+  claim if succeeds {
+    any read_profile(profile_file) returned rider_profile {
+      any read_route(route_file) returned stretches {
+        identical(profile_file, options.profile)
+          and identical(route_file, options.route)
+          and advise(rider_profile, stretches, options) returns advice
+          and io.printed() == advice.sections.join("\n")
+          and result == advice.exit_code
+      }
+    }
+  }
+
+  claim if fails Mistake(_) { io.printed() == "" }
+
+  advice = advise(read_profile(options.profile), read_route(options.route), options)
+  io.with_stdout(add => add(advice.sections.join("\n")))
+  advice.exit_code
 }
 
 fn main() -> u8 {
+  claim never uses Stdout except [run, cli.read, cli.report]
+  claim run.calls.size <= 1
+  claim before run(options) {
+    any cli.read<Options>(_, _, _, _, _) returned given { identical(given, options) }
+  }
+
+  claim every run(_) returned exit_code { result == exit_code }
+  claim if run failed Mistake(_) { result == 2 }
+  claim if run failed io.Error(_) { result == 3 }
+
   options = cli.read<Options>("wheelfit") catch e { return cli.report(e) }
   run(options) catch e {
     match e {

@@ -76,6 +76,21 @@ test "another setup can be followed, which doesn't recommend it" with scenarios 
   })
 }
 
+test "the labels go by --margin, as the ranking does" with scenarios {
+  with_tool(() => {
+    // Axle A5 has 4.5° to spare, and A4 has 6.5°.
+    lenient = run_command("me.json route.csv --margin 4.5").stdout
+    expect lenient.starts_with("Recommended: axle A5, seat high\n")
+    expect not lenient.contains("ruled out") and not lenient.contains("may tip")
+
+    strict = run_command("me.json route.csv --margin 6.6 --axle A4 --seat high")
+    expect strict.exit_code == 0 and strict.stdout.starts_with("Recommended: axle A3, seat low\n")
+    expect strict.stdout.contains("Stretch by stretch, with axle A4, seat high (ruled out)\n")
+    expect strict.stdout.contains("6.5°  may tip backward\n")
+      and strict.stdout.count("may tip") == 1
+  })
+}
+
 test "the report only mentions a typical center of mass when it used one" with scenarios {
   with_tool(() => {
     center = `"kg": 64, "center": {"forward_mm": 150, "up_mm": 250},`
