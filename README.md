@@ -62,7 +62,20 @@ stretch as you meet it on the way out. A file with semicolons and decimal commas
 | `name`, `length_m` | The stretch's name and length |
 | `slope_pct` | Rise over run along the path, in percent. Uphill is positive |
 | `tilt_pct` | The same across the path. It's positive when your left side is higher |
-| `surface` | `smooth`, `concrete`, `asphalt`, `calcada`, `wet_calcada`, `cobbles` or `gravel` |
+| `surface` | One of those below |
+
+Grip is a rubber tire's coefficient of friction. Rolling resistance is how far ahead of its axle a
+wheel meets the ground.
+
+| Surface | Grip | Rear wheel's resistance | Caster's resistance |
+|-|-|-|-|
+| `smooth` | 0.65 | 1.5 mm | 0.8 mm |
+| `concrete` | 0.8 | 2 mm | 1 mm |
+| `asphalt` | 0.75 | 3 mm | 1.5 mm |
+| `calcada` | 0.5 | 5 mm | 2.5 mm |
+| `wet_calcada` | 0.3 | 5 mm | 2.5 mm |
+| `cobbles` | 0.55 | 9 mm | 5 mm |
+| `gravel` | 0.4 | 15 mm | 8 mm |
 
 ## Reading the report
 

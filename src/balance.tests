@@ -29,6 +29,15 @@ test "level ground matches figures worked out by hand" {
   expect near(level.margins.left, 22.62)          // atan(250/600)
 }
 
+// Here they touch 15 mm ahead, so the center is 138 mm along a base of 438.
+test "level gravel matches figures worked out by hand" {
+  level = solve(plain_rig, Ground { slope_pct: 0.0, tilt_pct: 0.0, surface: :gravel })
+  expect near(level.rear_loads.right, 335.84)      // 980.665 * 300/438 / 2
+  expect near(level.hands.right, 49.81)            // (154.49 * 8/50 * 300 + 335.84 * 15) / 250
+  expect near(level.grip_needed.right, 24.72)      // 154.49 * 8/50
+  expect near(level.grip_available.right, 134.34)  // 335.84 * 0.4
+}
+
 test "a 10% hill matches figures worked out by hand" {
   up = on_asphalt(10.0, 0.0)
   expect near(up.margins.backward, 8.33)    // 14.04 - atan(0.1)
@@ -88,6 +97,35 @@ test "a margin is positive exactly when all four wheels carry weight" {
   })
 }
 
+// Tips gravity about one edge of the wheelbase by that edge's margin. The weight must then point
+// straight at the edge, which is where the chair balances.
+test "each margin is the angle that brings the weight onto the line between two wheels" {
+  for_many_cases((rig, ground, found) => {
+    ahead = ground.surface.wheel_resistance_mm
+    rear_left = (ahead, rig.rear_track / 2.0)
+    rear_right = (ahead, -rig.rear_track / 2.0)
+    front_left = (rig.wheelbase, rig.caster_track / 2.0)
+    front_right = (rig.wheelbase, -rig.caster_track / 2.0)
+    weight = gravity(rig, ground)
+
+    // The edges go counterclockwise, seen from above, so the outside is on each one's right.
+    for (from, to, margin) in [
+      (rear_left, rear_right, found.margins.backward),
+      (rear_right, front_right, found.margins.right),
+      (front_right, front_left, found.margins.forward),
+      (front_left, rear_left, found.margins.left),
+    ] {
+      heading = (to.1 - from.1).atan2(to.0 - from.0)
+      (out_x, out_y) = (heading.sin(), -heading.cos())
+      (outward, down) = (weight.push.x * out_x + weight.push.y * out_y, -weight.push.z)
+      (sine, cosine) = (margin.to_radians().sin(), margin.to_radians().cos())
+      (tipped_out, tipped_down) = (outward * cosine + down * sine, down * cosine - outward * sine)
+      to_edge = (from.0 - weight.at.x) * out_x + (from.1 - weight.at.y) * out_y
+      expect tipped_down > 0.0 and near(weight.at.z * tipped_out / tipped_down, to_edge, 1e-6)
+    }
+  })
+}
+
 // Newton's laws, written as vectors with none of the solver's code.
 data Vector { x: F64, y: F64, z: F64 }
 data Force { at: Vector, push: Vector }
@@ -133,9 +171,11 @@ test "the loads and hand forces hold the chair steady, with the grip that's repo
         )
       }
 
+      available = if side > 0.0 { found.grip_available.left } else { found.grip_available.right }
       along = (hand * rig.handrim_radius - load * ahead) / rig.wheel_radius
       across = -weight.push.y * load / (found.rear_loads.left + found.rear_loads.right)
       drag = caster * ground.surface.caster_resistance_mm / rig.caster_radius
+      expect near(available, load * ground.surface.grip, 1e-6)
       expect near(grip, (along * along + across * across).sqrt(), 1e-6)
       forces += [
         Force { at: vector(ahead, side * rig.rear_track, 0.0), push: vector(along, across, load) },

@@ -50,7 +50,30 @@ pub fn parse(text: Str) -> Route {
   }
 
   if stretches.is_empty() { fail InvalidRoute { message: "the route has no stretches" } }
+  if text.has('"') { refuse_hidden_stretches(text, separator) }
   stretches
+}
+
+// Two ditto marks in one column are valid CSV. They quote all that lies between them, so a stretch
+// would vanish into a name or a note, however steep it was.
+fn refuse_hidden_stretches(text: Str, separator: csv.Separator) {
+  var reader = csv.reader(text, separator)
+  while reader.next() catch e { fail InvalidRoute { message: "{e}" } } {
+    if reader.row.any(cell => holds_a_stretch(cell, separator)) {
+      message = "a quote on line {reader.line} joins several stretches into one cell"
+      fail InvalidRoute { message: "{message}. Is it a ditto mark?" }
+    }
+  }
+}
+
+const cells_in_a_stretch = 5
+
+// A real note may span lines too, so this looks for a row's worth of cells, with a surface in one.
+fn holds_a_stretch(cell: Str, separator: csv.Separator) -> Bool {
+  if not cell.has('\n') { return false }
+
+  parts = cell.lines().flat_map(line => line.split(separator).list())
+  parts.size >= cells_in_a_stretch and parts.any(part => Surface.from_name(part.trim()) is not none)
 }
 
 pub type Direction = out | back

@@ -38,6 +38,31 @@ test "a mistake is pointed out, and no row is skipped" {
   expect complaint("{header}a,1,1,0,ice").starts_with("surface: must be one of the allowed values")
 }
 
+test "ditto marks can't hide a stretch inside a quoted cell" {
+  hidden = "a quote on line 3 joins several stretches into one cell. Is it a ditto mark?"
+  expect complaint("{header}Bica,10,1,0,smooth\n\",10,30,0,smooth\n\",10,1,0,smooth\n") == hidden
+
+  with_notes = "name;length_m;slope_pct;tilt_pct;surface;notes\r\na;10;1;0;smooth;tram\r\n"
+  expect complaint("{with_notes}b;10;1;0;smooth;\"\r\nc;10;30;0; gravel;\"\r\n") == hidden
+
+  surface_first = "surface,notes,name,length_m,slope_pct,tilt_pct\nsmooth,tram,a,10,1,0\n"
+  expect complaint("{surface_first}smooth,\",b,10,1,0\ngravel,\",c,10,30,0\n") == hidden
+}
+
+test "a note may run over several lines" {
+  note = each("wet, steep,\nnarrow, busy, dark", "part is\ngravel", "a, b, c, d, gravel")
+  expect parse("{header.trim()},notes\nSé,35,6.5,-2,cobbles,\"{note}\"\n") == [hill]
+}
+
 test "on the way back, uphill is downhill and left is right" {
   expect hill.ground(:back) == Ground { slope_pct: -6.5, tilt_pct: 2.0, surface: :cobbles }
+}
+
+const readme: Str = embed "../README.md"
+
+// These figures are estimates, so nothing but this test can tell that one was changed by accident.
+test "each surface has the figures that the README gives" {
+  surface = each(Surface.all)
+  resistances = "{surface.wheel_resistance_mm} mm | {surface.caster_resistance_mm} mm"
+  expect readme.contains("\n| `{surface.name}` | {surface.grip} | {resistances} |\n")
 }
