@@ -114,6 +114,10 @@ test "a mistake names its file, and gives no advice" with scenarios {
     expect run_command("me.json nowhere.csv") == refusal("nowhere.csv: no such file or folder")
     expect run_command("route.csv me.json") == refusal("route.csv: line 1: this isn't valid JSON")
     expect run_on("") == refusal("other.csv: the route has no stretches")
+    expect run_command("me.json route.csv --margin 5.55")
+      == refusal("--margin has to be a number with at most 1 decimal places (see --help)")
+    expect run_command("me.json route.csv --margin 90.1")
+      == refusal("--margin: must be from 0.1 to 90 degrees (see --help)")
     expect run_command("me.json route.csv --margin 0")
       == refusal("--margin: must be from 0.1 to 90 degrees (see --help)")
   })

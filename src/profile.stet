@@ -68,8 +68,42 @@ pub fn Rider.center_or_typical(self) -> Center { @center else typical_center }
 
 const min_wheelbase_mm = 100.0
 
+// The measurements can all be true of one chair, and each name means one hole.
+pub spec fn is_consistent(profile: Profile) -> Bool {
+  profile.chair.handrim_diameter_mm <= profile.chair.wheel_diameter_mm
+    and has_sound_axles(profile.chair)
+    and has_sound_seats(profile.chair)
+    and has_bags_off_the_floor(profile)
+}
+
+spec fn has_sound_axles(chair: Chair) -> Bool {
+  chair.axle_holes.size > 0
+    and chair.axle_holes.all_distinct(axle => axle.name)
+    and every axle in chair.axle_holes { chair.caster_forward_mm - axle.forward_mm >= 100.0 }
+}
+
+spec fn has_sound_seats(chair: Chair) -> Bool {
+  chair.seat_holes.size > 0
+    and chair.seat_holes.all_distinct(seat => seat.name)
+    and every seat in chair.seat_holes {
+      if seat.only_with_axles is some(names) {
+        names.size > 0 and every name in names {
+          any axle in chair.axle_holes { axle.name == name }
+        }
+      }
+    }
+}
+
+spec fn has_bags_off_the_floor(profile: Profile) -> Bool {
+  every bag in profile.bags {
+    every seat in profile.chair.seat_holes { seat.up_mm + bag.up_mm >= 0.0 }
+  }
+}
+
 // Unknown names are refused, since a misspelled "bags" would otherwise hide their weight.
 pub fn parse(source: [u8]) -> Profile {
+  claim if succeeds { is_consistent(result) }
+
   profile = json.decode_strict<Profile>(source) catch e {
     fail InvalidProfile { message: describe(e, source) }
   }
@@ -90,6 +124,8 @@ fn describe(mistake: json.Error, source: [u8]) -> Text {
 
 // Finds measurements that are each in range, but can't all be true of one chair.
 fn Profile.first_mistake(self) -> Text? {
+  claim (result is none) == is_consistent(self)
+
   if @chair.handrim_diameter_mm > @chair.wheel_diameter_mm {
     return "the handrim is larger than its wheel"
   }
@@ -98,6 +134,8 @@ fn Profile.first_mistake(self) -> Text? {
 }
 
 fn Chair.axle_mistake(self) -> Text? {
+  claim (result is none) == has_sound_axles(self)
+
   if @axle_holes.is_empty() { return "the chair needs at least one axle hole" }
 
   var names = Set<Text>()
@@ -112,6 +150,8 @@ fn Chair.axle_mistake(self) -> Text? {
 }
 
 fn Chair.seat_mistake(self) -> Text? {
+  claim (result is none) == has_sound_seats(self)
+
   if @seat_holes.is_empty() { return "the chair needs at least one seat hole" }
 
   var names = Set<Text>()
@@ -131,6 +171,8 @@ fn Chair.seat_mistake(self) -> Text? {
 }
 
 fn Profile.bag_mistake(self) -> Text? {
+  claim (result is none) == has_bags_off_the_floor(self)
+
   for index, bag in @bags {
     if @chair.seat_holes.first_where(seat => seat.up_mm + bag.up_mm < 0.0) is some(seat) {
       return "bag {index + 1} would be below the floor with seat hole {seat.name}"

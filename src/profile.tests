@@ -1,9 +1,9 @@
 const example: Str = embed "../examples/profile.json"
 
 // Returns the complaint about the example, once `from` has been changed to `to`.
-fn complaint(from: Str, to: Str) -> Text {
-  expect example.contains(from)
-  _ = parse(example.replace(from, to)) catch e { return e.message }
+fn complaint(from: Str, to: Str, source: Str = example) -> Text {
+  expect source.contains(from)
+  _ = parse(source.replace(from, to)) catch e { return e.message }
   "accepted"
 }
 
@@ -23,6 +23,57 @@ test "a number that's missing, misspelled or in the wrong unit is pointed out" {
   expect complaint(`"left": 65`, `"left": 0`) == `"rider.push_n.left": must be from 1 to 2000 N`
   expect complaint(`"bags"`, `"bag"`) == "line 28: bag isn't allowed here. Did you mean bags?"
   expect complaint(`"kg": 64,`, `"kg": 64`) == "line 25: this isn't valid JSON"
+}
+
+// This has every field, and no number in it comes up twice.
+const full: Str = """
+  \{"chair": \{"wheel_diameter_mm": 601, "handrim_diameter_mm": 502, "caster_diameter_mm": 103,
+    "rear_track_mm": 504, "caster_track_mm": 405, "caster_forward_mm": 406, "rear_wheels_kg": 107,
+    "frame": \{"kg": 108, "forward_mm": 209, "up_mm": 310},
+    "axle_holes": [\{"name": "a", "forward_mm": 111}],
+    "seat_holes": [\{"name": "s", "forward_mm": 112, "up_mm": 413}]},
+  "rider": \{"kg": 114, "center": \{"forward_mm": 215, "up_mm": 216, "left_mm": 117},
+    "push_n": \{"left": 118, "right": 119}, "brake_n": \{"left": 120, "right": 121}},
+  "bags": [\{"kg": 122, "forward_mm": 123, "up_mm": 124, "left_mm": 125}]}
+  """
+
+test "every number is refused just outside its range, and not at its ends" {
+  (numbers, low, high, unit) = each(
+    ("601 502 504 405", 200, 2000, "mm"),
+    ("103", 40, 1000, "mm"),
+    ("310 413 216", 100, 2000, "mm"),
+    ("406 209 111 112 215 117 123 124 125", -2000, 2000, "mm"),
+    ("107 108 122", 0, 500, "kg"),
+    ("114", 5, 500, "kg"),
+    ("118 119 120 121", 1, 2000, "N"),
+  )
+
+  for number in numbers.words() {
+    for outside in [F64(low) - 0.1, F64(high) + 0.1] {
+      expect complaint(number, outside.to_fixed(1), full)
+        .ends_with(": must be from {low} to {high} {unit}")
+    }
+
+    // An end may still contradict another measurement.
+    for end in [low, high] {
+      expect not complaint(number, "{end}", full).contains("must be from")
+    }
+  }
+}
+
+test "a strength with two decimal places is refused, and not rounded" {
+  expect complaint(`"left": 65`, `"left": 65.5`) == "accepted"
+  expect complaint(`"left": 65`, `"left": 65.55`)
+    == `"rider.push_n.left": must have at most 1 digits after the point`
+}
+
+test "a field that's misspelled deep inside, or given twice, is pointed out" {
+  expect complaint(`"only_with_axles"`, `"only_with_axle"`)
+    .ends_with("Did you mean only_with_axles?")
+  expect complaint(`"brake_n"`, `"break_n"`)
+    == `"rider": line 26: the name at column 5 isn't allowed here`
+  expect complaint(`"kg": 64,`, `"kg": 64, "kg": 46,`) == `"rider.kg": appears twice`
+  expect complaint(`"A5"`, `" "`) == `"chair.axle_holes[4].name": can't be blank`
 }
 
 test "measurements that contradict each other are pointed out" {

@@ -38,6 +38,24 @@ test "a mistake is pointed out, and no row is skipped" {
   expect complaint("{header}a,1,1,0,ice").starts_with("surface: must be one of the allowed values")
 }
 
+test "slopes, tilts and lengths are refused just outside their ranges, and not at their ends" {
+  expect complaint("{header}a,0.01,70,-70,smooth\nb,1000000,-70,70,smooth") == "accepted"
+
+  grade = each("70.1", "-70.1", "inf")
+  expect complaint("{header}a,1,{grade},0,smooth")
+    == "slope_pct: must be from -70 to 70 percent, on line 2"
+  expect complaint("{header}a,1,0,{grade},smooth")
+    == "tilt_pct: must be from -70 to 70 percent, on line 2"
+  expect complaint("{header}a,{each("0.009", "1000001")},0,0,smooth")
+    == "length_m: must be from 0.01 to 1,000,000 m, on line 2"
+}
+
+test "a number with the other file's decimal mark is refused, and not misread" {
+  expect complaint("{header}a,1,\"6,5\",0,smooth") == "slope_pct: must be a number, on line 2"
+  expect complaint("{header.replace(",", ";")}a;1.500;0;0;smooth")
+    == "length_m: has a point, but its decimal mark should be a comma, on line 2"
+}
+
 test "ditto marks can't hide a stretch inside a quoted cell" {
   hidden = "a quote on line 3 joins several stretches into one cell. Is it a ditto mark?"
   expect complaint("{header}Bica,10,1,0,smooth\n\",10,30,0,smooth\n\",10,1,0,smooth\n") == hidden
