@@ -1,5 +1,9 @@
 // These tests run the real main on a simulated machine.
+import json
 import server/scenarios { CommandResult, run_command, write_file }
+import ./model
+import ./profile { AxleHole, Bag, HandStrength, SeatHole }
+import ./route { Stretch, Surface }
 import ./samples
 
 const example_route: Str = embed "../examples/route.csv"
@@ -121,4 +125,88 @@ test "a mistake names its file, and gives no advice" with scenarios {
     expect run_command("me.json route.csv --margin 0")
       == refusal("--margin: must be from 0.1 to 90 degrees (see --help)")
   })
+}
+
+// These have few values, so that setups and stretches often tie.
+type Step = Int where 0 <= it <= 3
+type Slope = Int where -30 <= it <= 30
+type Tilt = Int where -15 <= it <= 15
+type Force = Int where 20 <= it <= 150
+
+data Street { length: Step, slope: Slope, tilt: Tilt, surface: Surface }
+data Seat { forward: Step, up: Step, only_with_axle: Step? }
+type Streets = List<Street> where 1 <= it.size <= 6
+type Axles = List<Step> where 1 <= it.size <= 4
+type Seats = List<Seat> where 1 <= it.size <= 3
+
+data Outing {
+  axles: Axles,
+  seats: Seats,
+  push: (Force, Force),
+  brake: (Force, Force)?,
+  bag: (Step, Step),
+  streets: Streets,
+  margin_of_setup: u8,     // The margin is what this setup has,
+  is_margin_missed: Bool,  // or a tenth more.
+  follow: u8?,
+}
+
+fn strength(forces: (Force, Force)) -> HandStrength {
+  HandStrength { left: profile.Newtons(forces.0), right: profile.Newtons(forces.1) }
+}
+
+// The holes' names count down, so that the profile's order isn't the alphabet's.
+fn Outing.profile(self) -> Profile {
+  var me = samples.example_profile()
+  me.chair.axle_holes = List.filled_by(@axles.size, at => {
+    AxleHole { name: "A{9 - at}", forward_mm: 40.0 * F64(@axles[at]) - 20.0 }
+  })
+
+  me.chair.seat_holes = List.filled_by(@seats.size, at => SeatHole {
+    name: "S{9 - at}",
+    forward_mm: 40.0 * F64(@seats[at].forward),
+    up_mm: 400.0 + 40.0 * F64(@seats[at].up),
+    only_with_axles: if @seats[at].only_with_axle is some(n) {
+      ["A{9 - n % @axles.size}"]
+    } else {
+      none
+    },
+  })
+
+  me.rider.push_n = strength(@push)
+  me.rider.brake_n = @brake.map(forces => strength(forces))
+  me.bags = [
+    Bag {
+      kg: 4.0 * F64(@bag.0),
+      forward_mm: -110.0,
+      up_mm: 220.0,
+      left_mm: 150.0 * F64(@bag.1) - 150.0,
+    },
+  ]
+  me
+}
+
+fn expect_report_as_modeled(outing: Outing) {
+  me = outing.profile()
+  stretches = outing.streets.map(street => Stretch {
+    ..samples.stretch(F64(street.slope), F64(street.tilt), street.surface),
+    length_m: 10.0 + 45.0 * F64(street.length),
+  })
+
+  margins = model.margins(me, stretches)
+  met = margins[Int(outing.margin_of_setup) % margins.size]
+  margin = max(if outing.is_margin_missed { met + 1 } else { met }, 1)
+  expected = model.expected(me, stretches, margin, outing.follow)
+
+  write_file("me.json", json.encode(me))
+  rows =
+    stretches.map(it => "{it.name},{it.length_m},{it.slope_pct},{it.tilt_pct},{it.surface.name}\n")
+  ran = run_on(rows.join(""), expected.options)
+  expect ran.stderr == ""
+  expect model.essentials(ran.stdout) == expected.lines
+  expect ran.exit_code == expected.exit_code
+}
+
+test "the report and the exit code are those of a plain model" (outing: Outing) with scenarios {
+  with_tool(() => expect_report_as_modeled(outing))
 }

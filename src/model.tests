@@ -1,0 +1,248 @@
+// A slow, plain version of the report, written from README.md and NOTES.md.
+//
+// It shares the physics with the program, which balance.tests and rig.tests check. Its rounding,
+// ranking and wording are its own, and must stay so. It leaves out the tables' headings and
+// padding.
+
+import ./balance
+import ./profile { Newtons, Profile }
+import ./rig { Rig }
+import ./route { Ground, Stretch }
+import ./setups { Setup }
+
+// One stretch, going one way. Margins and forces are in tenths.
+data Leg {
+  place: Text,
+  way: Text,
+  meters: F64,
+  margin: Int,
+  lean: Text,
+  loads: List<Int>,
+  left: Int,
+  right: Int,
+  effort: Int,
+  grip_used: Int?,  // This is none if a tire slips.
+}
+
+data Trip { axle: Text, seat: Text, legs: List<Leg> }
+
+fn whole(number: F64) -> Int { number.to_int() else panic("it's finite") }
+fn tenths(number: Int) -> Text { (F64(number) / 10.0).to_fixed(1) }
+fn tenths_from_zero(force: F64) -> Int { whole((force.abs() * 10.0).ceil() * force.sign()) }
+
+fn effort_of(force: Int, push: Newtons, brake: Newtons) -> Int {
+  if force < 0 { (-100 * force).ceil_div(brake.units) } else { (100 * force).ceil_div(push.units) }
+}
+
+fn leg_of(me: Profile, setup: Setup, number: Int, stretch: Stretch, way: Str) -> Leg {
+  facing = if way == "out" { 1.0 } else { -1.0 }
+  (slope_pct, tilt_pct) = (facing * stretch.slope_pct, facing * stretch.tilt_pct)
+  exact = balance.solve(Rig(me, setup), Ground { slope_pct, tilt_pct, surface: stretch.surface })
+
+  angles = [exact.margins.backward, exact.margins.forward, exact.margins.left, exact.margins.right]
+  margins = angles.map(angle => whole((angle * 10.0).floor()))
+  closest = margins.find_min_by(margin => margin) else panic("there are four")
+
+  (left, right) = (tenths_from_zero(exact.hands.left), tenths_from_zero(exact.hands.right))
+  push = me.rider.push_n
+  brake = me.rider.brake_n else push
+  left_grip = exact.grip_needed.left / exact.grip_available.left
+  right_grip = exact.grip_needed.right / exact.grip_available.right
+  holds = left_grip < 1.0 and right_grip < 1.0
+  loads = [
+    exact.rear_loads.left,
+    exact.rear_loads.right,
+    exact.caster_loads.left,
+    exact.caster_loads.right,
+  ]
+  Leg {
+    place: "{number}. {stretch.name}",
+    way,
+    meters: stretch.length_m,
+    margin: margins[closest],
+    lean: ["backward", "forward", "left", "right"][closest],
+    loads: loads.map(load => whole(load.round())),
+    left,
+    right,
+    effort: max(effort_of(left, push.left, brake.left), effort_of(right, push.right, brake.right)),
+    grip_used: if holds { whole((100.0 * max(left_grip, right_grip)).ceil()) } else { none },
+  }
+}
+
+fn every_trip(me: Profile, stretches: [Stretch]) -> List<Trip> {
+  var trips = List<Trip>()
+  for axle in me.chair.axle_holes {
+    for seat in me.chair.seat_holes {
+      if seat.only_with_axles is some(names) and not names.has(axle.name) { continue }
+
+      var legs = List<Leg>()
+      for at, stretch in stretches {
+        for way in ["out", "back"] {
+          legs.push(leg_of(me, Setup { axle, seat }, at + 1, stretch, way))
+        }
+      }
+
+      trips.push(Trip { axle: axle.name, seat: seat.name, legs })
+    }
+  }
+
+  trips
+}
+
+fn Trip.closest(self) -> Leg { @legs.min_by(leg => leg.margin) else panic("it has legs") }
+
+fn Trip.peak(self, figure: fn(Leg) -> Int) -> Int {
+  @legs.map(figure).max() else panic("it has legs")
+}
+
+fn Trip.slipping(self) -> Int {
+  @legs.chunks(2).list().count(both => both.any(leg => leg.grip_used is none))
+}
+
+fn Trip.too_hard(self) -> Int {
+  @legs.chunks(2).list().count(both => both.any(leg => leg.effort > 100))
+}
+
+// The tests' lengths are whole meters, so this needs no floats.
+fn Trip.average(self) -> Int {
+  (10 * @legs.sum(leg => whole(leg.meters) * leg.effort)).ceil_div(
+    @legs.sum(leg => whole(leg.meters))
+  )
+}
+
+fn Trip.priorities(self) -> List<Int> {
+  [@slipping(), @too_hard(), @peak(leg => leg.effort), @average(), -@closest().margin]
+}
+
+fn stretches_in_words(count: Int) -> Text {
+  if count == 1 { "1 stretch" } else { "{count} stretches" }
+}
+
+fn overview_lines(ranked: [Trip], ruled_out: [Trip], margin: Int) -> List<Text> {
+  var lines = List<Text>()
+  if ranked.first() is some(best) {
+    lines.push("Recommended: axle {best.axle}, seat {best.seat}")
+    if best.too_hard() > 0 {
+      lines.push("Warning: it's beyond your strength on {stretches_in_words(best.too_hard())}.")
+    }
+
+    if best.slipping() > 0 {
+      lines.push("Warning: its tires slip on {stretches_in_words(best.slipping())}.")
+    }
+
+    lines.push("Setups that keep a {tenths(margin)}° tipping margin, best first")
+  } else {
+    lines.push("No setup is recommended: each one misses the {tenths(margin)}° tipping margin.")
+  }
+
+  for at, trip in ranked {
+    efforts = "{trip.peak(leg => leg.effort)}% {tenths(trip.average())}%"
+    hands =
+      "{tenths(trip.peak(leg => leg.left.abs()))} N {tenths(trip.peak(leg => leg.right.abs()))} N"
+    figures =
+      "{tenths(trip.closest().margin)}° {efforts} {hands} {trip.too_hard()} {trip.slipping()}"
+    lines.push("{at + 1} {trip.axle} {trip.seat} {figures}")
+  }
+
+  if not ruled_out.is_empty() {
+    lines.push("Ruled out, for a margin below {tenths(margin)}°")
+  }
+
+  for trip in ruled_out {
+    leg = trip.closest()
+    lines.push(
+      "{trip.axle} {trip.seat} {tenths(leg.margin)}° {leg.lean} {leg.place}, on the way {leg.way}"
+    )
+  }
+
+  lines
+}
+
+fn Leg.figures(self, margin: Int) -> Text {
+  var warnings = List<Text>()
+  if @margin < 0 { warnings.push("tips {@lean}") }
+  if 0 <= @margin < margin { warnings.push("may tip {@lean}") }
+  if @grip_used is none { warnings.push("slips") }
+  if @effort > 100 { warnings.push("too hard") }
+
+  var loads = "{@loads[0]} / {@loads[1]} {@loads[2]} / {@loads[3]}"
+  var grip = if @grip_used is some(percent) { "{percent}%" } else { ">100%" }
+  if @margin < 0 { (loads, grip) = ("- -", "-") }
+  hands = "{tenths(@left)} / {tenths(@right)}"
+  Text("{@way} {loads} {hands} {@effort}% {grip} {tenths(@margin)}° {warnings.join(", ")}".trim())
+}
+
+fn Leg.effort_line(self) -> Text {
+  hands = [@left, @right].map(
+    force => "{if force < 0 { "brakes" } else { "pushes" }} {tenths(force.abs())} N"
+  )
+  "{@place} {@way} {@effort}% left {hands[0]}, right {hands[1]}"
+}
+
+fn detail_lines(trip: Trip, margin: Int) -> List<Text> {
+  label = if trip.closest().margin < margin { " (ruled out)" } else { "" }
+  title = "axle {trip.axle}, seat {trip.seat}{label}"
+
+  var hardest = List<Leg>()
+  for leg in trip.legs.sorted_by(leg => -leg.effort) {
+    if hardest.size < 3 and hardest.all(other => other.place != leg.place) { hardest.push(leg) }
+  }
+
+  var lines: List<Text> = ["Stretch by stretch, with {title}"]
+  for leg in trip.legs {
+    mark = if hardest.any(other => other.place == leg.place) { " *" } else { "" }
+    start = if leg.way == "out" { "{leg.place}{mark} " } else { "" }
+    lines.push(start + leg.figures(margin))
+  }
+
+  lines.push("Hardest stretches")
+  lines += hardest.map(leg => leg.effort_line())
+
+  too_hard = trip.legs.filter(leg => leg.effort > 100)
+  lines.push(
+    if too_hard.is_empty() {
+      "No stretch is beyond your strength with {title}."
+    } else {
+      "Beyond your strength with {title}, in route order"
+    }
+  )
+
+  lines + too_hard.map(leg => leg.effort_line())
+}
+
+pub data Expected { options: Text, lines: List<Text>, exit_code: u8 }
+
+// `margin` is in tenths of a degree, and `follow` picks a setup to ask for by name.
+pub fn expected(me: Profile, stretches: [Stretch], margin: Int, follow: u8?) -> Expected {
+  trips = every_trip(me, stretches)
+  ranked =
+    trips.filter(trip => trip.closest().margin >= margin).sorted_by(trip => trip.priorities())
+  ruled_out =
+    trips.filter(trip => trip.closest().margin < margin).sorted_by(trip => -trip.closest().margin)
+
+  var options = "--margin {tenths(margin)}", shown = (ranked + ruled_out)[0]
+  if follow is some(choice) {
+    shown = trips[Int(choice) % trips.size]
+    options += " --axle {shown.axle} --seat {shown.seat}"
+  }
+
+  Expected {
+    options,
+    lines: overview_lines(ranked, ruled_out, margin) + detail_lines(shown, margin),
+    exit_code: if ranked.is_empty() { 1 } else { 0 },
+  }
+}
+
+// Each setup's least margin, in tenths of a degree.
+pub fn margins(me: Profile, stretches: [Stretch]) -> List<Int> {
+  every_trip(me, stretches).map(trip => trip.closest().margin)
+}
+
+// Reduces a real report to the lines that the model writes.
+pub fn essentials(report: Str) -> List<Text> {
+  headings = ["Least Peak", "# Axle", "Axle Seat", "Rear load", "Stretch Way", "Loads and forces"]
+  report.cut_text("These are estimates").0
+    .lines()
+    .map(line => line.words().list().join(" "))
+    .filter(line => not line.is_empty() and not headings.any(start => line.starts_with(start)))
+}
