@@ -97,6 +97,15 @@ test "a margin is positive exactly when all four wheels carry weight" {
   })
 }
 
+test "past the tipping point, the wheels that lift carry nothing, and the rest carry it all" {
+  for_many_cases((rig, ground, found) => {
+    (rear, casters) = (found.rear_loads, found.caster_loads)
+    loads = [rear.left, rear.right, casters.left, casters.right]
+    expect loads.all(load => load >= 0.0)
+    expect near(loads.sum(load => load), -gravity(rig, ground).push.z, 1e-6)
+  })
+}
+
 // Tips gravity about one edge of the wheelbase by that edge's margin. The weight must then point
 // straight at the edge, which is where the chair balances.
 test "each margin is the angle that brings the weight onto the line between two wheels" {

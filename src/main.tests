@@ -109,6 +109,11 @@ test "a name can't send control characters to the terminal" with scenarios {
   with_tool(() => {
     write_file("me.json", samples.profile_json.replace(`"high"`, `"\u001b[2J"`))
     expect not run_on("\u{1b}[2J,50,12,0,wet_calcada").stdout.contains("\u{1b}")
+
+    // Here that seat is the one that's recommended, so its name is in the verdict and the titles.
+    report = run_command("me.json route.csv").stdout
+    expect report.starts_with("Recommended: axle A4, seat \u{fffd}[2J\n")
+    expect not report.contains("\u{1b}")
   })
 }
 
