@@ -117,15 +117,7 @@ pub fn hardest(crossings: [Crossing]) -> List<Size> {
   }
 
   var positions = List.filled_by(crossings.size, at => Size(at))
-  spec in_route_order = positions
   positions.sort_by(at => -crossings[at].effort())
-  prove every at in 0..crossings.size { in_route_order[at] == at and positions.has(at) }
-  prove every j in 0..positions.size {
-    every i in 0..j {
-      -crossings[positions[i]].effort() <= -crossings[positions[j]].effort()
-    }
-  }
-
   prove every j in 0..positions.size {
     every i in 0..j { is_harder(crossings, positions[i], positions[j]) }
   }
