@@ -150,6 +150,7 @@ fn run(options: Options) -> u8 {
 fn main() -> u8 {
   claim never uses Stdout except [run, cli.read, cli.report]
   claim run.calls.size <= 1
+  claim after cli.read<Options>(_, _, _, _, _) returned _ { run called }
   claim before run(options) {
     any cli.read<Options>(_, _, _, _, _) returned given { identical(given, options) }
   }
