@@ -20,7 +20,7 @@ beyond your strength. `--axle` and `--seat` follow another setup, such as the on
 `--margin` sets how many degrees from tipping the chair must stay, which is otherwise 5.
 
 It exits with 0 if a setup is recommended, 1 if none keeps the margin, 2 for a mistake in the input,
-and 3 if the report couldn't be written.
+and 3 if the report couldn't be written. If a pipe's reader stops early, as `head` does, it may be 141.
 
 ## Your profile
 
@@ -93,18 +93,41 @@ resistance are rough figures, and nothing here has been compared with a real cha
 
 ## What's proved, and what's tested
 
+The proofs start from the profile and the route as they were parsed, and take the physics as given.
+So "calculated" means what src/rig.stet and src/balance.stet work out, rounded by Stet's library.
+
 Proved, for every input that gets an answer:
 - Every setup that's ranked or ruled out uses holes from your profile that fit together, and no such
   pair of holes is overlooked.
 - A setup is ranked exactly when its calculated margin is at least yours on every stretch, out and
-  back, for all four ways of tipping. The recommendation is the first in that ranking, which is
-  sorted by the setups' scores.
-- A stretch is counted as beyond your strength exactly when a calculated hand force, out or back, is
-  more than you gave for that hand. Those stretches are found in route order, each once.
+  back, for all four ways of tipping.
+- The ranking is in the order that's given above. The nearest miss comes first among those that are
+  ruled out. In both, setups that tie stay in the order they were tried.
+- The report's first line recommends the first setup in that ranking, or says that there is none. A
+  warning follows exactly when that setup slips or is too hard on some stretch, out or back, with
+  the number of such stretches.
+- The report follows the setup that you asked for, or else the recommended one, or else the nearest
+  miss. Its list of what's beyond your strength has a row for each stretch and direction where a
+  calculated hand force, pushing or braking, is more than you gave for that hand. It has no other
+  rows, and is in route order. Its heading says "(ruled out)" exactly when the setup misses your margin.
+- Once the report is printed, the exit code is 0 if any setup keeps your margin, and 1 if none does.
+  If a file is refused, it's 2, and no report is printed.
+- A profile that's accepted has none of the contradictions that NOTES.md lists, such as two holes of
+  a kind with one name.
+
+Checked on every run: each number is within its range, as it's read. The program also stops, before
+it prints anything, if a figure that it has to round isn't finite. That this never happens is only
+tested, at the ends of the ranges.
 
 Only tested:
-- The physics behind those margins and forces, against cases worked out by hand, and by checking
-  that all forces and moments cancel in over a thousand cases.
-- That margins round down, and that hand forces and grip round up.
-- The scores' other figures and their priority, and the choice of the hardest stretches.
-- Reading the two files, and printing the report.
+- The physics, against cases worked out by hand, by checking that all forces and moments cancel in
+  over a thousand cases, and by checking each margin against the wheels' geometry. The surfaces'
+  figures are only compared with the table above.
+- That rounding never flatters a margin, a hand force, the grip that's used or the average effort.
+- The average effort and the peak hand forces, and that setups are tried in the profile's order.
+- How names and numbers are written, how rows are laid out as tables, and what's printed in the other
+  tables: the ranking, the setups that are ruled out, each stretch with its warnings, and the hardest
+  stretches. Whole reports are compared with a plain model's, on generated chairs and routes. That
+  model shares the program's physics.
+- Parsing the two files and the command line, including that no row of the route is lost, and the
+  messages about mistakes.
