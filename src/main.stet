@@ -140,6 +140,8 @@ fn run(options: Options) -> u8 {
     }
   }
 
+  // A file that's refused counts as a mistake, and then nothing is printed.
+  claim if read_profile failed _ or read_route failed _ { fails Mistake(_) }
   claim if fails Mistake(_) { io.printed() == "" }
 
   advice = advise(read_profile(options.profile), read_route(options.route), options)
@@ -149,6 +151,7 @@ fn run(options: Options) -> u8 {
 
 fn main() -> u8 {
   claim never uses Stdout except [run, cli.read, cli.report]
+  claim cli.read called
   claim run.calls.size <= 1
   claim after cli.read<Options>(_, _, _, _, _) returned _ { run called }
   claim before run(options) {
