@@ -67,6 +67,12 @@ test "ditto marks can't hide a stretch inside a quoted cell" {
   expect complaint("{surface_first}smooth,\",b,10,1,0\ngravel,\",c,10,30,0\n") == hidden
 }
 
+test "a stretch between ditto marks isn't lost for having a mistake of its own" {
+  row = each("10,30,0,calçada", "10,30,0,Cobbles", "10,30,0,", "10,30")
+  expect complaint("{header}Bica,10,1,0,smooth\n\",{row}\n\",10,1,0,smooth\n")
+    == "a quote on line 3 joins several stretches into one cell. Is it a ditto mark?"
+}
+
 test "a note may run over several lines" {
   note = each("wet, steep,\nnarrow, busy, dark", "part is\ngravel", "a, b, c, d, gravel")
   expect parse("{header.trim()},notes\nSé,35,6.5,-2,cobbles,\"{note}\"\n") == [hill]
