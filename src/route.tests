@@ -73,6 +73,76 @@ test "a stretch between ditto marks isn't lost for having a mistake of its own" 
     == "a quote on line 3 joins several stretches into one cell. Is it a ditto mark?"
 }
 
+// What a rider might get wrong in a row.
+type Flaw = no_flaw | wrong_surface | no_surface | units | no_numbers | cut_short
+
+fn row_with(flaw: Flaw) -> List<Text> {
+  match flaw {
+    :no_flaw => ["Bica", "10", "-30", "0", "smooth", "tram"]
+    :wrong_surface => ["Bica", "10", "-30", "0", "calçada", "tram"]
+    :no_surface => ["Bica", "10", "-30", "0", "", ""]
+    :units => ["Bica", "10 m", "-30%", "0%", "smooth", "tram"]
+    :no_numbers => ["Bica", "", "steep", "?", "", ""]
+    :cut_short => ["Bica", "10", "-30"]
+  }
+}
+
+// Writes the rows under a header, with the columns turned so that any of them may come first.
+fn file_of(rows: [List<Text>], first: Int, separator: Str, line_end: Str) -> Text {
+  names: List<Text> = ["name", "length_m", "slope_pct", "tilt_pct", "surface", "notes"]
+  lines = ([names] + rows).map(row => {
+    List
+      .filled_by(names.size, at => (first + at) % names.size)
+      .filter(column => column < row.size)
+      .map(column => row[column])
+      .join(separator)
+  })
+
+  lines.join(line_end) + line_end
+}
+
+fn for_each_layout(rows: [List<Text>], check: fn(Text)) {
+  for first in 0..6 {
+    for separator in [",", ";", "\t"] {
+      for line_end in ["\n", "\r\n"] { check(file_of(rows, first, separator, line_end)) }
+    }
+  }
+}
+
+// Quotes in one column of the first row and the last would make one stretch of all the rows.
+fn expect_quotes_refused(opening: Str, closing: Str, flaws: [Flaw]) {
+  for column in 0..6 {
+    var rows = flaws.map(flaw => row_with(flaw))
+    last = rows.size - 1
+    if column >= min(rows[0].size, rows[last].size) { continue }
+
+    rows[0][column] = opening
+    rows[last][column] = closing
+    for_each_layout(rows, text => { expect complaint(text) != "accepted" })
+  }
+}
+
+test "ditto marks never join rows, whatever is in them and however the file is laid out" {
+  (upper, lower, ditto) = (each(Flaw.all), each(Flaw.all), each("\"", "\" "))
+  expect_quotes_refused(ditto, "\"", [upper, lower])
+  expect_quotes_refused(ditto, "\"", [:no_flaw, upper, lower])
+}
+
+// A quote that's left open is closed by a later one, such as an inch mark. That looks like a real
+// note, so a row has to keep its numbers or its surface to be found.
+test "stray quotes never join rows that have their numbers or their surface" {
+  flaw = each(Flaw.no_flaw, :wrong_surface, :no_surface, :units)
+  (opening, closing) = each(("\"steep", "kerb 4\""), ("\"", "kerb 4\""), ("\"steep", "\""))
+  expect_quotes_refused(opening, closing, [flaw, :no_flaw])
+  expect_quotes_refused(opening, closing, [:no_flaw, flaw])
+}
+
+test "rows that are quoted properly are all read, however the file is laid out" {
+  var row = row_with(:no_flaw)
+  row[each(0, 5)] = each("\"Bica, 10, 12; top\"", "\"wet,\n2 steps\n\"", "\"\nwet\n\"", "\"\"\"\"")
+  for_each_layout([row, row], text => { expect parse(text).size == 2 })
+}
+
 test "a note may run over several lines" {
   note = each("wet, steep,\nnarrow, busy, dark", "part is\ngravel", "a, b, c, d, gravel")
   expect parse("{header.trim()},notes\nSé,35,6.5,-2,cobbles,\"{note}\"\n") == [hill]
