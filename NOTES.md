@@ -31,5 +31,6 @@
 - A profile is refused if it has an unknown field, two holes of a kind with one name, an axle less
   than 100 mm behind the casters, a handrim larger than its wheel, or a bag below the floor.
 - A route needs at least one stretch. Columns that it doesn't use are ignored.
-- A route is refused if a quoted cell spans lines and holds five or more cells, one of them a
-  surface. Two ditto marks (") in a column do that, and would hide a stretch.
+- A route is refused if quotes may hide a stretch. That's a quoted cell that spans lines and either
+  lies between two ditto marks ("), or holds five or more cells with two numbers or a surface among
+  them. Other notes may span lines.

@@ -66,14 +66,25 @@ fn refuse_hidden_stretches(text: Str, separator: csv.Separator) {
   }
 }
 
+// A real note may span lines too, so this splits the cell as it would be without its quotes.
+fn holds_a_stretch(cell: Str, separator: csv.Separator) -> Bool {
+  if not cell.has('\n') or not cell.has(separator) { return false }
+
+  parts = cell.split('\n').list().flat_map(line => line.split(separator).map(part => part.trim()))
+  is_between_ditto_marks(parts) or looks_like_a_stretch(parts)
+}
+
+// A ditto mark is alone in its cell. That gives it away, whatever mistakes the rows have.
+fn is_between_ditto_marks(parts: [Str]) -> Bool { parts.first() == "" and parts.last() == "" }
+
 const cells_in_a_stretch = 5
 
-// A real note may span lines too, so this looks for a row's worth of cells, with a surface in one.
-fn holds_a_stretch(cell: Str, separator: csv.Separator) -> Bool {
-  if not cell.has('\n') { return false }
-
-  parts = cell.lines().flat_map(line => line.split(separator).list())
-  parts.size >= cells_in_a_stretch and parts.any(part => Surface.from_name(part.trim()) is not none)
+// Other stray quotes show only by what they hold: a row's worth of cells, with numbers or a
+// surface.
+fn looks_like_a_stretch(parts: [Str]) -> Bool {
+  numbers = parts.count(part => part.replace(",", ".").to_float() is not none)
+  has_surface = parts.any(part => Surface.from_name(part) is not none)
+  parts.size >= cells_in_a_stretch and (numbers >= 2 or has_surface)
 }
 
 pub type Direction = out | back
