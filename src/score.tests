@@ -44,6 +44,13 @@ test "the average effort rounds up" {
   expect score_of([flat, hill]).average_effort == score_of([flat]).average_effort + 0.1
 }
 
+test "on a level street, the average effort is the peak effort" {
+  street = Stretch { ..samples.stretch(0.0, surface: :cobbles), length_m: 171.7 }
+  example = samples.example_profile()
+  found = Score(example, each(setups.available(example.chair)), [street])
+  expect found.average_effort == Percent(found.peak_effort)
+}
+
 test "the peaks are the worst of the trip, and the average goes by distance" {
   (flat, hill) = (Stretch { ..samples.stretch(0.0), length_m: 400.0 }, samples.stretch(-8.0, 3.0))
   (easy, hard) = (crossing_of(flat), crossing_of(hill))
