@@ -51,6 +51,29 @@ test "on a level street, the average effort is the peak effort" {
   expect found.average_effort == Percent(found.peak_effort)
 }
 
+// There are few slopes, so that the true average often falls exactly on a tenth.
+type Millimeters = Int where 10 <= it <= 1_000_000_000
+type Slope = Int where 0 <= it <= 2
+type Streets = List<(Millimeters, Slope)> where it.size > 0
+
+test "the average effort is the least tenth that covers the true one, for any lengths" (
+  streets: Streets,
+) {
+  stretches = streets.map(((mm, slope)) => {
+    Stretch { ..samples.stretch(4.0 * F64(slope)), length_m: F64(mm) / 1000.0 }
+  })
+
+  var distance = 0, weighted = 0
+  for at, (mm, _) in streets {
+    crossing = crossing_of(stretches[at])
+    distance += 2 * mm
+    weighted += mm * (crossing.out.effort + crossing.back.effort)
+  }
+
+  tenths = score_of(stretches).average_effort.units
+  expect (tenths - 1) * distance < 10 * weighted <= tenths * distance
+}
+
 test "the peaks are the worst of the trip, and the average goes by distance" {
   (flat, hill) = (Stretch { ..samples.stretch(0.0), length_m: 400.0 }, samples.stretch(-8.0, 3.0))
   (easy, hard) = (crossing_of(flat), crossing_of(hill))
