@@ -6,11 +6,12 @@ import ./passage {
 }
 import ./profile { Profile, Rider }
 import ./rig { Rig }
-import ./route { Direction, Route, Stretch }
+import ./route { Direction, Meters, Route, Stretch }
 import ./setups { Setup }
 import ./trip { Crossing, is_too_hard }
 
 pub type Percent = Decimal(1)
+type ExactMeters = Decimal(9)
 
 // Where a trip comes closest to tipping. `at` is the stretch's position in the route.
 pub data ClosestCall { tipping: Tipping, at: Size, direction: Direction }
@@ -133,12 +134,20 @@ fn peak_hands(crossings: [Crossing]) -> Hands {
   peak
 }
 
+// This is in whole numbers, since rounding up would turn a float's least error into a tenth.
 fn average_effort(stretches: Route, crossings: [Crossing]) -> Percent {
-  var weighted = 0.0
+  var weighted = i128(0), there_and_back = i128(0)
   for at, crossing in crossings {
-    weighted += stretches[at].length_m * F64(crossing.out.effort + crossing.back.effort)
+    length = nanometers(stretches[at].length_m)
+    weighted += length * (crossing.out.effort + crossing.back.effort)
+    there_and_back += 2 * length
   }
 
-  there_and_back = 2.0 * stretches.sum(stretch => stretch.length_m)
-  Percent.from_float(weighted / there_and_back, :ceiling) else panic("a route has some length")
+  tenths = (10 * weighted).div_round(there_and_back, :ceiling) else panic("a route has some length")
+  Percent.units(Int(tenths))
+}
+
+fn nanometers(length: Meters) -> i128 {
+  exact = ExactMeters.from_float(length, :half_even) else panic("a length is within its range")
+  exact.units
 }
