@@ -101,6 +101,7 @@ Proved, for every input that gets an answer:
   pair of holes is overlooked.
 - A setup is ranked exactly when its calculated margin is at least yours on every stretch, out and
   back, for all four ways of tipping.
+- An effort is the least whole percentage of your strength that covers both calculated hand forces.
 - The ranking is in the order that's given above. The nearest miss comes first among those that are
   ruled out. In both, setups that tie stay in the order they were tried.
 - The report's first line recommends the first setup in that ranking, or says that there is none. A

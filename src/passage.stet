@@ -41,6 +41,13 @@ pub spec fn overpowers(hands: Hands, rider: Rider) -> Bool {
     or not (-brake.right <= hands.right <= rider.push_n.right)
 }
 
+// This percentage of the rider's strength is enough for both hands.
+spec fn is_enough(percent: Int, hands: Hands, rider: Rider) -> Bool {
+  (push, brake) = (rider.push_n, rider.brake_n else rider.push_n)
+  -percent * brake.left.units <= 100 * hands.left.units <= percent * push.left.units
+    and -percent * brake.right.units <= 100 * hands.right.units <= percent * push.right.units
+}
+
 // The margin for one way of tipping, rounded down.
 pub spec fn margin_toward(margins: Margins, lean: Lean) -> Degrees? {
   exact = match lean {
@@ -78,6 +85,8 @@ pub fn Passage.new(rig: Rig, rider: Rider, ground: Ground) -> Passage {
   claim Newtons.from_float(balance.solve(rig, ground).hands.left, :up) == result.hands.left
   claim Newtons.from_float(balance.solve(rig, ground).hands.right, :up) == result.hands.right
   claim result.is_beyond_strength() == overpowers(result.hands, rider)
+  claim is_enough(result.effort, result.hands, rider)
+    and not is_enough(result.effort - 1, result.hands, rider)
 
   solved = balance.solve(rig, ground)
   hands = Hands { left: round_force(solved.hands.left), right: round_force(solved.hands.right) }
