@@ -8,6 +8,16 @@
 - **Does slipping, or a stretch beyond the rider's strength, rule a setup out?** The spec only rules
   out a missed tipping margin. So such a setup ranks lower and carries a warning, but can still be
   recommended.
+- **Should the margin hold while turning round?** Only rolling straight is checked. On a 2% slope
+  with a 12% tilt, the example is recommended A5 with 8.5°, but has 2.7° when it faces up the tilt.
+- **Should the margin hold without the bags?** They're carried both ways. With 15 kg on the lap on a
+  12% hill, the example is recommended A5 with 6.7°, but has 3.9° once the bag is put down.
+- **Should the rider's center of mass be required?** Without it, a typical adult's is used, and the
+  report's last line says so. The example's A4 tips if it's really 100 mm further back and 30 higher.
+- **Should a route's notes be allowed to span lines?** They are, so a stretch can still be lost
+  between stray quotes that aren't two ditto marks, if its numbers and its surface are both
+  miswritten. And a real note that lists surfaces can be refused. The alternative is to refuse
+  every cell that spans lines.
 
 ## Rules that must always hold
 1. I'm only offered mounting holes that my chair really has, and every setup that it has is tried.
@@ -27,10 +37,12 @@
 - Where a chair would tip, no loads or grip are shown. The hand forces are those at the tipping
   point, so that the stretch is still listed if it's too hard.
 - A number outside any plausible range is refused, with its range, to catch a wrong unit. Slopes and
-  tilts go up to 70% either way. A strength or a margin has at most one decimal place.
+  tilts go up to 70% either way. A strength or a margin has at most one decimal place. A wrong unit
+  that stays in range, such as a hole's position in centimeters or 0.16 for 16%, isn't caught.
 - A profile is refused if it has an unknown field, two holes of a kind with one name, an axle less
   than 100 mm behind the casters, a handrim larger than its wheel, or a bag below the floor.
-- A route needs at least one stretch. Columns that it doesn't use are ignored.
+- A route needs at least one stretch. Columns that it doesn't use are ignored, but no two columns may
+  have one name.
 - A route is refused if quotes may hide a stretch. That's a quoted cell that spans lines and either
   lies between two ditto marks ("), or holds five or more cells with two numbers or a surface among
   them. Other notes may span lines.

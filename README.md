@@ -91,6 +91,9 @@ ways. The margin has to cover what that leaves out, such as hard pushes and bump
 of curbs, anti-tip wheels or how well you can reach the rims. The surfaces' grip and rolling
 resistance are rough figures, and nothing here has been compared with a real chair.
 
+Turning round on a tilt, or putting down a bag from your lap, can cost several degrees. To check
+those, add a stretch whose slope is that tilt, and run it again without the bag.
+
 ## What's proved, and what's tested
 
 The proofs start from the profile and the route as they were parsed, and take the physics as given.
@@ -130,5 +133,5 @@ Only tested:
   tables: the ranking, the setups that are ruled out, each stretch with its warnings, and the hardest
   stretches. Whole reports are compared with a plain model's, on generated chairs and routes. That
   model shares the program's physics.
-- Parsing the two files and the command line, including that no row of the route is lost, and the
-  messages about mistakes.
+- Parsing the two files and the command line, and the messages about mistakes. Ditto marks can't
+  hide a row of the route, but other stray quotes can in a rare case, which NOTES.md gives.
