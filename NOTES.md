@@ -1,19 +1,6 @@
 # Notes
 
 ## Open questions about the spec
-- **What is "either direction"?** It could mean out and back along the route, or backward and
-  forward. Both are checked, and so is tipping to either side.
-- **How large is the tipping margin?** The spec gives no number. It is 5 degrees unless the rider
-  gives another. A fitter should confirm that default.
-- **Does slipping, or a stretch beyond the rider's strength, rule a setup out?** The spec only rules
-  out a missed tipping margin. So such a setup ranks lower and carries a warning, but can still be
-  recommended.
-- **Should the margin hold while turning round?** Only rolling straight is checked. On a 2% slope
-  with a 12% tilt, the example is recommended A5 with 8.5°, but has 2.7° when it faces up the tilt.
-- **Should the margin hold without the bags?** They're carried both ways. With 15 kg on the lap on a
-  12% hill, the example is recommended A5 with 6.7°, but has 3.9° once the bag is put down.
-- **Should the rider's center of mass be required?** Without it, a typical adult's is used, and the
-  report's last line says so. The example's A4 tips if it's really 100 mm further back and 30 higher.
 - **Should a route's notes be allowed to span lines?** They are, so a stretch can still be lost
   between stray quotes that aren't two ditto marks, if its numbers and its surface are both
   miswritten. And a real note that lists surfaces can be refused. The alternative is to refuse
@@ -27,8 +14,17 @@
 5. The wheel loads and hand forces really would hold my chair steady on that pavement.
 6. Rounding never makes a setup look safer or easier than it is.
 7. A mistake in my files is pointed out, and never turned into advice.
+8. I'm never recommended a setup on a guessed center of mass without a warning right under it.
 
 ## Other rules
+- "Either direction" is out and back, for all four ways of tipping. The default margin is 5 degrees.
+- Slipping, or a stretch beyond the rider's strength, lowers a setup's rank and is warned of, but
+  doesn't rule the setup out.
+- The margin is for rolling straight, with the bags as listed. Every report says that turning on a
+  tilt, or changing the bags, can cost several degrees of it.
+- The center of mass is optional. Without one, a recommendation's last warning says that it rests on
+  a typical adult's, even with `--axle` and `--seat`. There's no such warning if nothing is
+  recommended, or if a center is given, even the typical one.
 - A margin that's met exactly is kept, and a force that equals the hand's strength is within it.
   Both are compared after rounding, to a tenth of a degree and a tenth of a newton.
 - Setups that tie on everything stay in the profile's order, and so do equally hard stretches in the
