@@ -132,6 +132,20 @@ test "a mistake names its file, and gives no advice" with scenarios {
   })
 }
 
+test "a hill can't vanish between quotes" with scenarios {
+  with_tool(() => {
+    rows = each(
+      "Largo,50,2,0,asphalt,\"narrow\nBeco,50 m,30%,0,calçada,kerb 4\"\n",
+      "Largo,50,2,0,asphalt,\"\rBeco,50,30,0,calcada,\"\n",
+    )
+
+    write_file("route.csv", "name,length_m,slope_pct,tilt_pct,surface,note\n{rows}")
+    expect run_command("me.json route.csv") == refusal(
+      "route.csv: a cell on line 2 spans lines. Check its quotes, and keep it on one line"
+    )
+  })
+}
+
 // These have few values, so that setups and stretches often tie.
 type Step = Int where 0 <= it <= 3
 type Slope = Int where -30 <= it <= 30

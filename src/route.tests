@@ -148,6 +148,12 @@ test "a note may run over several lines" {
   expect parse("{header.trim()},notes\nSé,35,6.5,-2,cobbles,\"{note}\"\n") == [hill]
 }
 
+test "a note on two lines isn't blamed on ditto marks" {
+  expect complaint(
+    "{header.trim()},notes\nSé,35,6.5,-2,cobbles,\"wet, steep, dark,\nbusy, cobbles\"\n"
+  ) == "a cell on line 2 spans lines. Check its quotes, and keep it on one line"
+}
+
 test "on the way back, uphill is downhill and left is right" {
   expect hill.ground(:back) == Ground { slope_pct: -6.5, tilt_pct: 2.0, surface: :cobbles }
 }
