@@ -37,7 +37,30 @@ pub type Route = List<Stretch> where it.size > 0
 
 pub data InvalidRoute { message: Text }
 
+// The cells of a file, row by row, as the CSV library defines them. The header comes first.
+spec fn written_rows(text: Str, separator: u8) -> List<List<List<u8>>> {
+  csv.table_of(csv.without_bom(text, true), separator)
+}
+
+// How many rows there are below the header, apart from the blank ones.
+spec fn filled_rows(text: Str, separator: u8) -> Int {
+  csv.filled_rows(csv.after_records(csv.without_bom(text, true), separator, false, 1), separator)
+}
+
+spec fn are_on_one_line(rows: [List<List<u8>>]) -> Bool {
+  every row in rows {
+    every cell in row { not cell.has('\n') and not cell.has('\r') }
+  }
+}
+
 pub fn parse(text: Str) -> Route {
+  // No row is hidden inside another's cell, and none is skipped unless it's blank.
+  spec guessed = csv.guess_separator(text)
+  claim if succeeds { are_on_one_line(written_rows(text, guessed)) }
+  claim if succeeds {
+    filled_rows(text, guessed) <= result.size < written_rows(text, guessed).size
+  }
+
   // A Portuguese spreadsheet saves 2,5 for 2.5, and puts semicolons between the cells.
   separator = csv.guess_separator(text)
   options = csv.RecordOptions {

@@ -87,24 +87,23 @@ fn row_with(flaw: Flaw) -> List<Text> {
   }
 }
 
-// Writes the rows under a header, with the columns turned so that any of them may come first.
-fn file_of(rows: [List<Text>], first: Int, separator: Str, line_end: Str) -> Text {
-  names: List<Text> = ["name", "length_m", "slope_pct", "tilt_pct", "surface", "notes"]
-  lines = ([names] + rows).map(row => {
-    List
-      .filled_by(names.size, at => (first + at) % names.size)
-      .filter(column => column < row.size)
-      .map(column => row[column])
-      .join(separator)
-  })
+const column_names: List<Text> = ["name", "length_m", "slope_pct", "tilt_pct", "surface", "notes"]
 
-  lines.join(line_end) + line_end
+// Writes a row with its columns turned, so that any of them may come first.
+fn line_of(row: [Text], first: Int, separator: Str) -> Text {
+  List
+    .filled_by(column_names.size, at => (first + at) % column_names.size)
+    .filter(column => column < row.size)
+    .map(column => row[column])
+    .join(separator)
 }
 
+// The rows include the header, and one with no cells is a blank line.
 fn for_each_layout(rows: [List<Text>], check: fn(Text)) {
   for first in 0..6 {
     for separator in [",", ";", "\t"] {
-      for line_end in ["\n", "\r\n"] { check(file_of(rows, first, separator, line_end)) }
+      lines = rows.map(row => line_of(row, first, separator))
+      for line_end in ["\n", "\r\n"] { check(lines.join(line_end) + line_end) }
     }
   }
 }
@@ -118,7 +117,7 @@ fn expect_quotes_refused(opening: Str, closing: Str, flaws: [Flaw]) {
 
     rows[0][column] = opening
     rows[last][column] = closing
-    for_each_layout(rows, text => { expect complaint(text) != "accepted" })
+    for_each_layout([column_names] + rows, text => { expect complaint(text) != "accepted" })
   }
 }
 
@@ -128,19 +127,58 @@ test "ditto marks never join rows, whatever is in them and however the file is l
   expect_quotes_refused(ditto, "\"", [:no_flaw, upper, lower])
 }
 
-// A quote that's left open is closed by a later one, such as an inch mark. That looks like a real
-// note, so a row has to keep its numbers or its surface to be found.
-test "stray quotes never join rows that have their numbers or their surface" {
-  flaw = each(Flaw.no_flaw, :wrong_surface, :no_surface, :units)
+// A quote that's left open is closed by a later one, such as an inch mark.
+test "stray quotes never join rows, whatever is in them and however the file is laid out" {
+  (upper, lower) = (each(Flaw.all), each(Flaw.all))
   (opening, closing) = each(("\"steep", "kerb 4\""), ("\"", "kerb 4\""), ("\"steep", "\""))
-  expect_quotes_refused(opening, closing, [flaw, :no_flaw])
-  expect_quotes_refused(opening, closing, [:no_flaw, flaw])
+  expect_quotes_refused(opening, closing, [upper, lower])
+}
+
+const line_breaks: List<Text> = ["\n", "\r\n", "\r"]
+
+// What a rider might type as a name or a note.
+const free_text: List<Text> = ["Bica", `"`, `"steep`, `kerb 4"`, `"Bica, 10; ""top"""`]
+
+test "a route that's accepted has every row that isn't blank, in order" {
+  var upper = row_with(:no_flaw), lower = row_with(each(Flaw.no_flaw, :units, :no_numbers))
+  upper[1] = "5"
+  column = each(0, 5)
+  (upper[column], lower[column]) = (each(free_text), each(free_text))
+
+  line_break = each(line_breaks)
+  for first in 0..6 {
+    for separator in [",", ";", "\t"] {
+      lines = [column_names, upper, lower].map(row => line_of(row, first, separator))
+      for blank_row in ["", "{line_break}", "{separator.repeat(5)}{line_break}"] {
+        text = "{lines[0]}\n{lines[1]}{line_break}{blank_row}{lines[2]}\n"
+        stretches = parse(text) catch _ { continue }
+        expect stretches.map(stretch => stretch.length_m) == [5.0, 10.0]
+      }
+    }
+  }
+}
+
+test "the first cell that spans lines is refused by its line, wherever it and its break are" {
+  (at, column, line_break) = (each(1, 2, 4), each(0..6), each(line_breaks))
+  var last = row_with(:no_flaw)
+  last[5] = "\"wet\nin winter\""
+  var rows: List<List<Text>> = [[], column_names, row_with(:no_flaw), [], row_with(:no_flaw), last]
+
+  cell = rows[at][column]
+  rows[at][column] = each(
+    "\"{line_break}{cell}\"",
+    "\"{cell}{line_break}\"",
+    "\"{cell}, 1; 2{line_break}{line_break}3; 4, cobbles\"",
+  )
+
+  message = "a cell on line {at + 1} spans lines. Check its quotes, and keep it on one line"
+  for_each_layout(rows, text => { expect complaint(text) == message })
 }
 
 test "rows that are quoted properly are all read, however the file is laid out" {
   var row = row_with(:no_flaw)
   row[each(0, 5)] = each("\"Bica, 10, 12; top\"", "\"wet,\n2 steps\n\"", "\"\nwet\n\"", "\"\"\"\"")
-  for_each_layout([row, row], text => { expect parse(text).size == 2 })
+  for_each_layout([column_names, row, row], text => { expect parse(text).size == 2 })
 }
 
 test "a note may run over several lines" {
