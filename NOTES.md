@@ -1,11 +1,5 @@
 # Notes
 
-## Open questions about the spec
-- **Should a route's notes be allowed to span lines?** They are, so a stretch can still be lost
-  between stray quotes that aren't two ditto marks, if its numbers and its surface are both
-  miswritten. And a real note that lists surfaces can be refused. The alternative is to refuse
-  every cell that spans lines.
-
 ## Rules that must always hold
 1. I'm only offered mounting holes that my chair really has, and every setup that it has is tried.
 2. A setup that misses my tipping margin on any stretch, out or back, is never recommended.
@@ -15,6 +9,8 @@
 6. Rounding never makes a setup look safer or easier than it is.
 7. A mistake in my files is pointed out, and never turned into advice.
 8. I'm never recommended a setup on a guessed center of mass without a warning right under it.
+9. If I get a report, every row that I wrote in my route is in it as a stretch of its own, apart from
+   the header and blank rows.
 
 ## Other rules
 - "Either direction" is out and back, for all four ways of tipping. The default margin is 5 degrees.
@@ -33,12 +29,12 @@
 - Where a chair would tip, no loads or grip are shown. The hand forces are those at the tipping
   point, so that the stretch is still listed if it's too hard.
 - A number outside any plausible range is refused, with its range, to catch a wrong unit. Slopes and
-  tilts go up to 70% either way. A strength or a margin has at most one decimal place. A wrong unit
-  that stays in range, such as a hole's position in centimeters or 0.16 for 16%, isn't caught.
+  tilts go up to 70% either way. A strength or a margin has at most one decimal place.
 - A profile is refused if it has an unknown field, two holes of a kind with one name, an axle less
   than 100 mm behind the casters, a handrim larger than its wheel, or a bag below the floor.
 - A route needs at least one stretch. Columns that it doesn't use are ignored, but no two columns may
   have one name.
-- A route is refused if quotes may hide a stretch. That's a quoted cell that spans lines and either
-  lies between two ditto marks ("), or holds five or more cells with two numbers or a surface among
-  them. Other notes may span lines.
+- No cell of a route may hold a line break (LF, CRLF or a bare CR), even at its start or end, in the
+  header or in a column that isn't used. The refusal gives the file's line where the first such cell
+  begins, counting the header and blank lines. A file with another mistake too may be refused for
+  either. Outside quotes, a bare CR is refused as a wrong line ending.

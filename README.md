@@ -57,12 +57,19 @@ typical one if you lean back, or if your legs are light or amputated, so ask you
 Copy [examples/route.csv](examples/route.csv), whose numbers are made up, and write a row for each
 stretch as you meet it on the way out. A file with semicolons and decimal commas works too.
 
+Keep each cell on one line. A route is refused if any cell spans lines, even a note in a column of
+your own, because stray quotes could hide a stretch there. On one line, a quoted cell may hold
+separators and doubled quotes.
+
 | Column | What it is |
 |-|-|
 | `name`, `length_m` | The stretch's name and length |
 | `slope_pct` | Rise over run along the path, in percent. Uphill is positive |
 | `tilt_pct` | The same across the path. It's positive when your left side is higher |
 | `surface` | One of those below |
+
+**Check your units,** here and in your profile. A wrong unit that stays in range, such as 0.16 for
+16% or a hole's position in centimeters, isn't caught.
 
 Grip is a rubber tire's coefficient of friction. Rolling resistance is how far ahead of its axle a
 wheel meets the ground.
@@ -96,8 +103,9 @@ those, add a stretch whose slope is that tilt, and run it again without the bag.
 
 ## What's proved, and what's tested
 
-The proofs start from the profile and the route as they were parsed, and take the physics as given.
-So "calculated" means what src/rig.stet and src/balance.stet work out, rounded by Stet's library.
+The proofs about setups start from the profile and the route as they were parsed, and take the
+physics as given. So "calculated" means what src/rig.stet and src/balance.stet work out, rounded by
+Stet's library.
 
 Proved, for every input that gets an answer:
 - Every setup that's ranked or ruled out uses holes from your profile that fit together, and no such
@@ -118,6 +126,8 @@ Proved, for every input that gets an answer:
   If a file is refused, it's 2, and no report is printed.
 - A profile that's accepted has none of the contradictions that NOTES.md lists, such as two holes of
   a kind with one name.
+- In a route that's accepted, no cell spans lines. It has at least as many stretches as there are
+  rows below the header that aren't blank. Rows and cells are as Stet's CSV library defines them.
 
 Checked on every run: each number is within its range, as it's read. The program also stops, before
 it prints anything, if a figure that it has to round isn't finite. That this never happens is only
@@ -133,5 +143,5 @@ Only tested:
   tables: the ranking, the setups that are ruled out, each stretch with its warnings, and the hardest
   stretches. Whole reports are compared with a plain model's, on generated chairs and routes. That
   model shares the program's physics.
-- Parsing the two files and the command line, and the messages about mistakes. Ditto marks can't
-  hide a row of the route, but other stray quotes can in a rare case, which NOTES.md gives.
+- The rest of parsing the two files and the command line, such as guessing the route's separator, and
+  that each stretch has its own row's values. So are the messages about mistakes, and their lines.

@@ -53,6 +53,9 @@ spec fn are_on_one_line(rows: [List<List<u8>>]) -> Bool {
   }
 }
 
+// The ones that `csv.guess_separator` chooses from.
+const separators: List<csv.Separator> = [',', ';', '\t', '|']
+
 pub fn parse(text: Str) -> Route {
   // No row is hidden inside another's cell, and none is skipped unless it's blank.
   spec guessed = csv.guess_separator(text)
@@ -69,45 +72,33 @@ pub fn parse(text: Str) -> Route {
   }
 
   stretches = csv.decode<Stretch>(text, separator, options) catch e {
+    // A cell that spans lines may be the real cause, and may have misled the guess too.
+    for possible in separators { refuse_cells_spanning_lines(text, possible) }
     fail InvalidRoute { message: "{e}" }
   }
 
+  refuse_cells_spanning_lines(text, separator)
   if stretches.is_empty() { fail InvalidRoute { message: "the route has no stretches" } }
-  if text.has('"') { refuse_hidden_stretches(text, separator) }
   stretches
 }
 
-// Two ditto marks in one column are valid CSV. They quote all that lies between them, so a stretch
-// would vanish into a name or a note, however steep it was.
-fn refuse_hidden_stretches(text: Str, separator: csv.Separator) {
+// Two stray quotes are valid CSV, and join the rows between them into one cell, however steep those
+// were. A file can't show whether that was meant, so no cell may span lines.
+fn refuse_cells_spanning_lines(text: Str, separator: csv.Separator) {
+  spec max_cells = csv.reader(text, separator).max_cells
+  claim if csv.is_table(csv.without_bom(text, true), separator, max_cells) {
+    succeeds == are_on_one_line(written_rows(text, separator))
+  }
+
+  // A row that isn't valid CSV is the decoder's to point out.
   var reader = csv.reader(text, separator)
-  while reader.next() catch e { fail InvalidRoute { message: "{e}" } } {
-    if reader.row.any(cell => holds_a_stretch(cell, separator)) {
-      message = "a quote on line {reader.line} joins several stretches into one cell"
-      fail InvalidRoute { message: "{message}. Is it a ditto mark?" }
+  while reader.next() catch _ { return } {
+    // The cells before this one are each on one line, so it begins on its row's line.
+    if reader.row.any(cell => cell.has('\n') or cell.has('\r')) {
+      message = "a cell on line {reader.line} spans lines"
+      fail InvalidRoute { message: "{message}. Check its quotes, and keep it on one line" }
     }
   }
-}
-
-// A real note may span lines too, so this splits the cell as it would be without its quotes.
-fn holds_a_stretch(cell: Str, separator: csv.Separator) -> Bool {
-  if not cell.has('\n') or not cell.has(separator) { return false }
-
-  parts = cell.split('\n').list().flat_map(line => line.split(separator).map(part => part.trim()))
-  is_between_ditto_marks(parts) or looks_like_a_stretch(parts)
-}
-
-// A ditto mark is alone in its cell. That gives it away, whatever mistakes the rows have.
-fn is_between_ditto_marks(parts: [Str]) -> Bool { parts.first() == "" and parts.last() == "" }
-
-const cells_in_a_stretch = 5
-
-// Other stray quotes show only by what they hold: a row's worth of cells, with numbers or a
-// surface.
-fn looks_like_a_stretch(parts: [Str]) -> Bool {
-  numbers = parts.count(part => part.replace(",", ".").to_float() is not none)
-  has_surface = parts.any(part => Surface.from_name(part) is not none)
-  parts.size >= cells_in_a_stretch and (numbers >= 2 or has_surface)
 }
 
 pub type Direction = out | back

@@ -13,6 +13,10 @@ fn complaint(text: Str) -> Text {
   "accepted"
 }
 
+fn spans_lines(line: Int) -> Text {
+  "a cell on line {line} spans lines. Check its quotes, and keep it on one line"
+}
+
 test "stretches are read in order" {
   stretches = parse("{header}Sé, 35, 6.5, -2, cobbles\n\n\"Rua, top\",10,0,0,gravel")
   expect stretches[0] == hill
@@ -57,7 +61,7 @@ test "a number with the other file's decimal mark is refused, and not misread" {
 }
 
 test "ditto marks can't hide a stretch inside a quoted cell" {
-  hidden = "a quote on line 3 joins several stretches into one cell. Is it a ditto mark?"
+  hidden = spans_lines(3)
   expect complaint("{header}Bica,10,1,0,smooth\n\",10,30,0,smooth\n\",10,1,0,smooth\n") == hidden
 
   with_notes = "name;length_m;slope_pct;tilt_pct;surface;notes\r\na;10;1;0;smooth;tram\r\n"
@@ -69,8 +73,7 @@ test "ditto marks can't hide a stretch inside a quoted cell" {
 
 test "a stretch between ditto marks isn't lost for having a mistake of its own" {
   row = each("10,30,0,calçada", "10,30,0,Cobbles", "10,30,0,", "10,30")
-  expect complaint("{header}Bica,10,1,0,smooth\n\",{row}\n\",10,1,0,smooth\n")
-    == "a quote on line 3 joins several stretches into one cell. Is it a ditto mark?"
+  expect complaint("{header}Bica,10,1,0,smooth\n\",{row}\n\",10,1,0,smooth\n") == spans_lines(3)
 }
 
 // What a rider might get wrong in a row.
@@ -101,7 +104,7 @@ fn line_of(row: [Text], first: Int, separator: Str) -> Text {
 // The rows include the header, and one with no cells is a blank line.
 fn for_each_layout(rows: [List<Text>], check: fn(Text)) {
   for first in 0..6 {
-    for separator in [",", ";", "\t"] {
+    for separator in [",", ";", "\t", "|"] {
       lines = rows.map(row => line_of(row, first, separator))
       for line_end in ["\n", "\r\n"] { check(lines.join(line_end) + line_end) }
     }
@@ -171,25 +174,51 @@ test "the first cell that spans lines is refused by its line, wherever it and it
     "\"{cell}, 1; 2{line_break}{line_break}3; 4, cobbles\"",
   )
 
-  message = "a cell on line {at + 1} spans lines. Check its quotes, and keep it on one line"
-  for_each_layout(rows, text => { expect complaint(text) == message })
+  for_each_layout(rows, text => { expect complaint(text) == spans_lines(at + 1) })
 }
 
-test "rows that are quoted properly are all read, however the file is laid out" {
+test "quoted cells on one line are all read, however the file is laid out" {
   var row = row_with(:no_flaw)
-  row[each(0, 5)] = each("\"Bica, 10, 12; top\"", "\"wet,\n2 steps\n\"", "\"\nwet\n\"", "\"\"\"\"")
+  row[each(0, 5)] =
+    each("\"Bica, 10, 12; top\"", "\"cobbles, gravel, 10, 12, kerb 4\"\"\"", "\"\"\"\"")
   for_each_layout([column_names, row, row], text => { expect parse(text).size == 2 })
 }
 
-test "a note may run over several lines" {
-  note = each("wet, steep,\nnarrow, busy, dark", "part is\ngravel", "a, b, c, d, gravel")
-  expect parse("{header.trim()},notes\nSé,35,6.5,-2,cobbles,\"{note}\"\n") == [hill]
+test "an honest name or note is refused if it spans lines, and isn't blamed on ditto marks" {
+  var row = row_with(:no_flaw)
+  words = each(
+    "wet,\n2 steps\n",
+    "\nwet\n",
+    "wet, steep,\nnarrow, busy, dark",
+    "part is\ngravel",
+    "wet, steep, dark,\nbusy, cobbles",
+  )
+
+  row[each(0, 5)] = "\"{words}\""
+  for_each_layout([column_names, row, row], text => { expect complaint(text) == spans_lines(2) })
 }
 
-test "a note on two lines isn't blamed on ditto marks" {
-  expect complaint(
-    "{header.trim()},notes\nSé,35,6.5,-2,cobbles,\"wet, steep, dark,\nbusy, cobbles\"\n"
-  ) == "a cell on line 2 spans lines. Check its quotes, and keep it on one line"
+test "a note on one line may look like a row" {
+  expect parse("{header.trim()},notes\nSé,35,6.5,-2,cobbles,\"a, b, c, d, gravel\"\n") == [hill]
+}
+
+test "the line of a cell that spans lines counts the header and blank lines" {
+  expect complaint("{header.trim()},\"note\n\"\nLargo,50,2,1,asphalt,tram\n") == spans_lines(1)
+
+  top = "name;length_m;slope_pct;tilt_pct;surface;note\r\nLargo;50;2,5;1;asphalt;tram\r\n\r\n"
+  rows = "Bica;40;6;1;calcada;\"narrow\r\nand busy\"\r\nSé;35;4;-2;cobbles;\"wet\r\nin winter\"\r\n"
+  expect complaint("{each("", "\u{feff}")}{top}{rows}") == spans_lines(4)
+}
+
+test "a stray quote or CR that joins no lines keeps its own message, after any earlier mistake" {
+  (row, message) = each(
+    ("\"b,1,0,0,smooth", "a quote isn't closed, on line 3"),
+    ("b\",1,0,0,smooth", "an unquoted cell contains a quote, on line 3"),
+    ("b,1,0,0,smooth\rc,1,0,0,smooth", "a CR isn't followed by an LF, on line 3"),
+  )
+
+  expect complaint("{header}a,1,0,0,smooth\n{row}\n").starts_with(message)
+  expect complaint("{header}a,1,x,0,smooth\n{row}\n") == "slope_pct: must be a number, on line 2"
 }
 
 test "on the way back, uphill is downhill and left is right" {
