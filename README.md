@@ -51,6 +51,7 @@ anything that's off center, which is negative on the right.
 
 Your center of mass matters most: 10 mm is worth about 0.7° of margin. It's further back than the
 typical one if you lean back, or if your legs are light or amputated, so ask your fitter to measure it.
+Until you give one, every recommendation has a warning under it.
 
 ## Your route
 
@@ -117,7 +118,8 @@ Proved, for every input that gets an answer:
   ruled out. In both, setups that tie stay in the order they were tried.
 - The report's first line recommends the first setup in that ranking, or says that there is none. A
   warning follows exactly when that setup slips or is too hard on some stretch, out or back, with
-  the number of such stretches.
+  the number of such stretches. The warning about a typical adult's center of mass comes last, exactly
+  when a setup is recommended and your profile gives no center.
 - The report follows the setup that you asked for, or else the recommended one, or else the nearest
   miss. Its list of what's beyond your strength has a row for each stretch and direction where a
   calculated hand force, pushing or braking, is more than you gave for that hand. It has no other

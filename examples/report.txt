@@ -1,4 +1,5 @@
 Recommended: axle A4, seat high
+  Warning: this rests on a typical adult's center of mass. If yours is further back, it may tip.
 
 Setups that keep a 5.0° tipping margin, best first
                   Least    Peak  Average    Peak    Peak   Too

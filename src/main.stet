@@ -106,8 +106,17 @@ fn advise(rider_profile: Profile, stretches: Route, options: Options) -> Advice 
   // The report opens with the verdict of a ranking that goes by the rider's own margin.
   claim if succeeds {
     result.sections.size > 0
-      and is_verdict(result.sections[0], ranking.rank(rider_profile, stretches, options.margin))
+      and is_verdict(
+        result.sections[0],
+        ranking.rank(rider_profile, stretches, options.margin),
+        rider_profile.rider,
+      )
       and is_followed(result.shown, ranking.rank(rider_profile, stretches, options.margin), options)
+  }
+
+  // Nothing is recommended on a guessed center of mass without a warning under it.
+  claim if succeeds and result.exit_code == 0 and rider_profile.rider.center is none {
+    result.sections[0].ends_with("center of mass. If yours is further back, it may tip.\n")
   }
 
   // It has all the details of the setup that it follows, which go by the same margin.
@@ -119,7 +128,7 @@ fn advise(rider_profile: Profile, stretches: Route, options: Options) -> Advice 
 
   found = ranking.rank(rider_profile, stretches, options.margin)
   shown = setup_to_follow(found, options)
-  sections = overview.sections(found, stretches)
+  sections = overview.sections(found, rider_profile.rider, stretches)
     + Details(rider_profile, shown, stretches, found.margin).sections()
     + [overview.caveats(rider_profile)]
   Advice { sections, shown, exit_code: if found.recommended() is none { 1 } else { 0 } }

@@ -2,12 +2,15 @@
 import json
 import server/scenarios { CommandResult, run_command, write_file }
 import ./model
-import ./profile { AxleHole, Bag, HandStrength, SeatHole }
+import ./profile { AxleHole, Bag, Center, HandStrength, SeatHole }
 import ./route { Stretch, Surface }
 import ./samples
 
 const example_route: Str = embed "../examples/route.csv"
 const example_report: Str = embed "../examples/report.txt"
+
+const center_warning =
+  "  Warning: this rests on a typical adult's center of mass. If yours is further back, it may tip."
 
 fn with_tool(scene: fn()) {
   files: [(Str, [u8])] = [("me.json", samples.profile_json), ("route.csv", example_route)]
@@ -48,6 +51,7 @@ test "a recommendation carries its warnings" with scenarios {
       run_on("Glória,50,16,0,wet_calcada\nBica,50,-15,0,asphalt").stdout.lines().map(it => Text(it))
     expect lines[1] == "  Warning: it's beyond your strength on 2 stretches."
     expect lines[2] == "  Warning: its tires slip on 1 stretch."
+    expect lines[3] == center_warning and lines[4] == ""
   })
 }
 
@@ -85,13 +89,14 @@ test "the labels go by --margin, as the ranking does" with scenarios {
     // Axle A5 has 4.5° to spare, and A4 has 6.5°.
     lenient = run_command("me.json route.csv --margin 4.5").stdout
     expect lenient.starts_with("Recommended: axle A5, seat high\n")
-    expect not lenient.contains("ruled out") and not lenient.contains("may tip")
+    expect not lenient.contains("ruled out")
+      and not lenient.replace(center_warning, "").contains("may tip")
 
     strict = run_command("me.json route.csv --margin 6.6 --axle A4 --seat high")
     expect strict.exit_code == 0 and strict.stdout.starts_with("Recommended: axle A3, seat low\n")
     expect strict.stdout.contains("Stretch by stretch, with axle A4, seat high (ruled out)\n")
     expect strict.stdout.contains("6.5°  may tip backward\n")
-      and strict.stdout.count("may tip") == 1
+      and strict.stdout.replace(center_warning, "").count("may tip") == 1
   })
 }
 
@@ -102,6 +107,32 @@ test "the report only mentions a typical center of mass when it used one" with s
     report = run_command("me.json route.csv").stdout
     expect report.starts_with("Recommended: axle A3, seat low")
     expect not report.contains("typical")
+  })
+}
+
+test "a guessed center of mass is warned of, whichever setup is followed" with scenarios {
+  with_tool(() => {
+    options = each("", "--axle A4 --seat high", "--axle A5 --seat high")
+    report = run_command("me.json route.csv {options}").stdout
+    expect report.starts_with("Recommended: axle A4, seat high\n{center_warning}\n\n")
+    expect report.ends_with("so a typical adult's was used. Yours may differ.\n")
+  })
+}
+
+test "with nothing recommended, only the last line mentions the center of mass" with scenarios {
+  with_tool(() => {
+    ran = run_on("Beco,50,30,1,calcada", each("", "--axle A4 --seat high"))
+    expect ran.exit_code == 1 and not ran.stdout.contains("Warning")
+    expect ran.stdout.ends_with("so a typical adult's was used. Yours may differ.\n")
+  })
+}
+
+test "a center of mass that's given isn't warned of, even if it's the typical one" with scenarios {
+  with_tool(() => {
+    center = `"kg": 64, "center": {"forward_mm": 210, "up_mm": 250},`
+    write_file("me.json", samples.profile_json.replace(`"kg": 64,`, center))
+    expect run_command("me.json route.csv").stdout.lines()
+      == example_report.lines().filter(line => not line.contains("typical adult's"))
   })
 }
 
@@ -163,6 +194,7 @@ data Outing {
   seats: Seats,
   push: (Force, Force),
   brake: (Force, Force)?,
+  center: Step?,
   bag: (Step, Step),
   streets: Streets,
   margin_of_setup: u8,     // The margin is what this setup has,
@@ -194,6 +226,8 @@ fn Outing.profile(self) -> Profile {
 
   me.rider.push_n = strength(@push)
   me.rider.brake_n = @brake.map(forces => strength(forces))
+  me.rider.center =
+    @center.map(back => Center { forward_mm: 210.0 - 30.0 * F64(back), up_mm: 250.0 })
   me.bags = [
     Bag {
       kg: 4.0 * F64(@bag.0),

@@ -118,7 +118,7 @@ fn stretches_in_words(count: Int) -> Text {
   if count == 1 { "1 stretch" } else { "{count} stretches" }
 }
 
-fn overview_lines(ranked: [Trip], ruled_out: [Trip], margin: Int) -> List<Text> {
+fn overview_lines(me: Profile, ranked: [Trip], ruled_out: [Trip], margin: Int) -> List<Text> {
   var lines = List<Text>()
   if ranked.first() is some(best) {
     lines.push("Recommended: axle {best.axle}, seat {best.seat}")
@@ -128,6 +128,12 @@ fn overview_lines(ranked: [Trip], ruled_out: [Trip], margin: Int) -> List<Text> 
 
     if best.slipping() > 0 {
       lines.push("Warning: its tires slip on {stretches_in_words(best.slipping())}.")
+    }
+
+    if me.rider.center is none {
+      lines.push(
+        "Warning: this rests on a typical adult's center of mass. If yours is further back, it may tip."
+      )
     }
 
     lines.push("Setups that keep a {tenths(margin)}° tipping margin, best first")
@@ -228,7 +234,7 @@ pub fn expected(me: Profile, stretches: [Stretch], margin: Int, follow: u8?) -> 
 
   Expected {
     options,
-    lines: overview_lines(ranked, ruled_out, margin) + detail_lines(shown, margin),
+    lines: overview_lines(me, ranked, ruled_out, margin) + detail_lines(shown, margin),
     exit_code: if ranked.is_empty() { 1 } else { 0 },
   }
 }

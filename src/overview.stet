@@ -1,24 +1,25 @@
 // The part of the report that compares the setups.
 
-import ./profile { Profile }
+import ./profile { Profile, Rider }
 import ./ranking { Ranking }
 import ./route { Stretch }
 import ./score { Score }
 import ./wording { section, setup_name, stretch_name }
 
 // Returns the sections, each of which ends with a newline.
-pub fn sections(found: Ranking, stretches: [Stretch]) -> List<Text> {
-  claim result.size > 0 and is_verdict(result[0], found)
+pub fn sections(found: Ranking, rider: Rider, stretches: [Stretch]) -> List<Text> {
+  claim result.size > 0 and is_verdict(result[0], found, rider)
 
-  var parts: List<Text> = [verdict(found)]
+  var parts: List<Text> = [verdict(found, rider)]
   if not found.ranked.is_empty() { parts.push(ranked_table(found)) }
   if not found.ruled_out.is_empty() { parts.push(ruled_out_table(found, stretches)) }
   parts
 }
 
 // The text names the best setup, with each warning that it's due, or says that there is none.
-pub spec fn is_verdict(text: [u8], found: Ranking) -> Bool {
-  best = found.ranked.first() else return text.starts_with("No setup is recommended")
+pub spec fn is_verdict(text: [u8], found: Ranking, rider: Rider) -> Bool {
+  refusal = "No setup is recommended: each one misses the {found.margin}° tipping margin.\n"
+  best = found.ranked.first() else return text == refusal
   (too_hard, slipping) = (best.stretches_beyond_strength, best.slipping_stretches)
   text
     == "Recommended: {setup_name(best.setup)}\n"
@@ -28,10 +29,15 @@ pub spec fn is_verdict(text: [u8], found: Ranking) -> Bool {
         ""
       })
       + (if slipping > 0 { "  Warning: its tires slip on {count(slipping)}.\n" } else { "" })
+      + (if rider.center is none {
+        "  Warning: this rests on a typical adult's center of mass. If yours is further back, it may tip.\n"
+      } else {
+        ""
+      })
 }
 
-fn verdict(found: Ranking) -> Text {
-  claim is_verdict(result, found)
+fn verdict(found: Ranking, rider: Rider) -> Text {
+  claim is_verdict(result, found, rider)
 
   best = found.recommended()
     else return "No setup is recommended: each one misses the {found.margin}° tipping margin.\n"
@@ -43,6 +49,11 @@ fn verdict(found: Ranking) -> Text {
 
   if best.slipping_stretches > 0 {
     text += "  Warning: its tires slip on {count(best.slipping_stretches)}.\n"
+  }
+
+  if rider.center is none {
+    text += "  Warning: this rests on a typical adult's center of mass."
+    text += " If yours is further back, it may tip.\n"
   }
 
   text

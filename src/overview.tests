@@ -3,7 +3,8 @@ import ./route { Route }
 import ./samples
 
 fn sections_for(stretches: Route, margin: Degrees) -> List<Text> {
-  sections(ranking.rank(samples.example_profile(), stretches, margin), stretches)
+  me = samples.example_profile()
+  sections(ranking.rank(me, stretches, margin), me.rider, stretches)
 }
 
 test "a setup that's ruled out says where and how it would tip, out or back" {
@@ -25,6 +26,7 @@ test "a slip is warned of, whether it's on the way out or back" {
     Recommended: axle A3, seat low
       Warning: it's beyond your strength on 1 stretch.
       Warning: its tires slip on 1 stretch.
+      Warning: this rests on a typical adult's center of mass. If yours is further back, it may tip.
 
     """
 }

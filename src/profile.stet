@@ -64,7 +64,12 @@ pub data InvalidProfile { message: Text }
 // The center of mass of an adult who sits upright, for a rider who doesn't give their own.
 const typical_center = Center { forward_mm: 210.0, up_mm: 250.0 }
 
-pub fn Rider.center_or_typical(self) -> Center { @center else typical_center }
+pub fn Rider.center_or_typical(self) -> Center {
+  // The report only warns of a guess if no center was given.
+  claim if @center is some(given) { identical(result, given) }
+
+  @center else typical_center
+}
 
 const min_wheelbase_mm = 100.0
 
