@@ -99,8 +99,8 @@ ways. The margin has to cover what that leaves out, such as hard pushes and bump
 of curbs, anti-tip wheels or how well you can reach the rims. The surfaces' grip and rolling
 resistance are rough figures, and nothing here has been compared with a real chair.
 
-Turning round on a tilt, or putting down a bag from your lap, can cost several degrees. To check
-those, add a stretch whose slope is that tilt, and run it again without the bag.
+Turning round on a tilt, or putting down a bag from your lap, can cost several degrees, as every
+report says. To check those, add a stretch whose slope is that tilt, and run it again without the bag.
 
 ## What's proved, and what's tested
 
@@ -143,7 +143,7 @@ Only tested:
 - The average effort and the peak hand forces, and that setups are tried in the profile's order.
 - How names and numbers are written, how rows are laid out as tables, and what's printed in the other
   tables: the ranking, the setups that are ruled out, each stretch with its warnings, and the hardest
-  stretches. Whole reports are compared with a plain model's, on generated chairs and routes. That
-  model shares the program's physics.
+  stretches. So are the report's closing lines. Whole reports are compared with a plain model's, on
+  generated chairs and routes. That model shares the program's physics.
 - The rest of parsing the two files and the command line, such as guessing the route's separator, and
   that each stretch has its own row's values. So are the messages about mistakes, and their lines.

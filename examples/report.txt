@@ -44,4 +44,5 @@ No stretch is beyond your strength with axle A4, seat high.
 
 These are estimates to discuss with a fitter, and no guarantee against tipping. They assume a
 steady speed on even pavement, with no curbs, hard pushes or sudden stops.
+Turning on a tilt, or changing your bags, can cost several degrees of margin.
 Your profile gives no center of mass, so a typical adult's was used. Yours may differ.

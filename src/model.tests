@@ -216,6 +216,22 @@ fn detail_lines(trip: Trip, margin: Int) -> List<Text> {
   lines + too_hard.map(leg => leg.effort_line())
 }
 
+fn closing_lines(me: Profile) -> List<Text> {
+  var lines: List<Text> = [
+    "These are estimates to discuss with a fitter, and no guarantee against tipping. They assume a",
+    "steady speed on even pavement, with no curbs, hard pushes or sudden stops.",
+    "Turning on a tilt, or changing your bags, can cost several degrees of margin.",
+  ]
+
+  if me.rider.center is none {
+    lines.push(
+      "Your profile gives no center of mass, so a typical adult's was used. Yours may differ."
+    )
+  }
+
+  lines
+}
+
 pub data Expected { options: Text, lines: List<Text>, exit_code: u8 }
 
 // `margin` is in tenths of a degree, and `follow` picks a setup to ask for by name.
@@ -234,7 +250,9 @@ pub fn expected(me: Profile, stretches: [Stretch], margin: Int, follow: u8?) -> 
 
   Expected {
     options,
-    lines: overview_lines(me, ranked, ruled_out, margin) + detail_lines(shown, margin),
+    lines: overview_lines(me, ranked, ruled_out, margin)
+      + detail_lines(shown, margin)
+      + closing_lines(me),
     exit_code: if ranked.is_empty() { 1 } else { 0 },
   }
 }
@@ -247,8 +265,7 @@ pub fn margins(me: Profile, stretches: [Stretch]) -> List<Int> {
 // Reduces a real report to the lines that the model writes.
 pub fn essentials(report: Str) -> List<Text> {
   headings = ["Least Peak", "# Axle", "Axle Seat", "Rear load", "Stretch Way", "Loads and forces"]
-  report.cut_text("These are estimates").0
-    .lines()
+  report.lines()
     .map(line => line.words().list().join(" "))
     .filter(line => not line.is_empty() and not headings.any(start => line.starts_with(start)))
 }

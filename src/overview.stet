@@ -117,6 +117,7 @@ pub fn caveats(rider_profile: Profile) -> Text {
   var text = """
     These are estimates to discuss with a fitter, and no guarantee against tipping. They assume a
     steady speed on even pavement, with no curbs, hard pushes or sudden stops.
+    Turning on a tilt, or changing your bags, can cost several degrees of margin.
 
     """
   if rider_profile.rider.center is none {
