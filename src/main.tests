@@ -177,6 +177,59 @@ test "a hill can't vanish between quotes" with scenarios {
   })
 }
 
+const center_given: Str = embed "reports/center_given.txt"
+const three_warnings: Str = embed "reports/three_warnings.txt"
+const ruled_out_followed: Str = embed "reports/ruled_out_followed.txt"
+const none_recommended: Str = embed "reports/none_recommended.txt"
+
+// The example rider, in a chair with two setups.
+fn two_setups() -> Profile {
+  var me = samples.example_profile()
+  me.chair.axle_holes.retain(axle => axle.name is "A2" | "A4")
+  me.chair.seat_holes.retain(seat => seat.name == "high")
+  me
+}
+
+test "the whole report, with a center of mass and with quoted cells" with scenarios {
+  with_tool(() => {
+    var me = two_setups()
+    me.rider.center = Center { forward_mm: 210.0, up_mm: 250.0 }
+    write_file("me.json", json.encode(me))
+    rows = [
+      `"Rua da Sé, top",60,6,2,calcada,"cobbles, gravel, 10, 12, kerb 4"""`,
+      `Largo,40,-2,1,asphalt,""""`,
+    ]
+    write_file("route.csv", "name,length_m,slope_pct,tilt_pct,surface,note\n{rows[0]}\n{rows[1]}\n")
+    expect run_command("me.json route.csv") == CommandResult { stdout: center_given }
+  })
+}
+
+test "the whole report, with all three warnings" with scenarios {
+  with_tool(() => {
+    var me = two_setups()
+    me.rider.push_n = strength((45, 50))
+    write_file("me.json", json.encode(me))
+    expect run_on("Largo,40,1,1,smooth\nBica,70,14,3,wet_calcada\n")
+      == CommandResult { stdout: three_warnings }
+  })
+}
+
+test "the whole report, following a setup that's ruled out" with scenarios {
+  with_tool(() => {
+    write_file("me.json", json.encode(two_setups()))
+    expect run_on("Rua da Prata,120,12,2,asphalt\n", "--axle A4 --seat high")
+      == CommandResult { stdout: ruled_out_followed }
+  })
+}
+
+test "the whole report, with nothing to recommend" with scenarios {
+  with_tool(() => {
+    write_file("me.json", json.encode(two_setups()))
+    expect run_on("Beco,50,30,1,calcada\n")
+      == CommandResult { exit_code: 1, stdout: none_recommended }
+  })
+}
+
 // These have few values, so that setups and stretches often tie.
 type Step = Int where 0 <= it <= 3
 type Slope = Int where -30 <= it <= 30
