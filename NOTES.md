@@ -9,8 +9,8 @@
 6. Rounding never makes a setup look safer or easier than it is.
 7. A mistake in my files is pointed out, and never turned into advice.
 8. I'm never recommended a setup on a guessed center of mass without a warning right under it.
-9. If I get a report, every row that I wrote in my route is in it as a stretch of its own, apart from
-   the header and blank rows.
+9. If I get a report, every row that I wrote in my route is in it as a stretch of its own, apart
+   from the header and blank rows.
 
 ## Other rules
 - "Either direction" is out and back, for all four ways of tipping. The default margin is 5 degrees.

@@ -100,7 +100,8 @@ of curbs, anti-tip wheels or how well you can reach the rims. The surfaces' grip
 resistance are rough figures, and nothing here has been compared with a real chair.
 
 Turning round on a tilt, or putting down a bag from your lap, can cost several degrees, as every
-report says. To check those, add a stretch whose slope is that tilt, and run it again without the bag.
+report says. To check those, add a stretch whose slope is that tilt, and run it again without the
+bag.
 
 ## What's proved, and what's tested
 
@@ -118,8 +119,8 @@ Proved, for every input that gets an answer:
   ruled out. In both, setups that tie stay in the order they were tried.
 - The report's first line recommends the first setup in that ranking, or says that there is none. A
   warning follows exactly when that setup slips or is too hard on some stretch, out or back, with
-  the number of such stretches. The warning about a typical adult's center of mass comes last, exactly
-  when a setup is recommended and your profile gives no center.
+  the number of such stretches. The warning about a typical adult's center of mass comes last,
+  exactly when a setup is recommended and your profile gives no center.
 - The report follows the setup that you asked for, or else the recommended one, or else the nearest
   miss. Its list of what's beyond your strength has a row for each stretch and direction where a
   calculated hand force, pushing or braking, is more than you gave for that hand. It has no other
@@ -145,5 +146,6 @@ Only tested:
   tables: the ranking, the setups that are ruled out, each stretch with its warnings, and the hardest
   stretches. So are the report's closing lines. Whole reports are compared with a plain model's, on
   generated chairs and routes. That model shares the program's physics.
-- The rest of parsing the two files and the command line, such as guessing the route's separator, and
-  that each stretch has its own row's values. So are the messages about mistakes, and their lines.
+- The rest of parsing the two files and the command line, such as guessing the route's separator
+  and giving each stretch its own row's values. So are the messages about mistakes, their lines, and
+  that a route without mistakes is accepted.
