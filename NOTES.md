@@ -8,9 +8,13 @@
 5. The wheel loads and hand forces really would hold my chair steady on that pavement.
 6. Rounding never makes a setup look safer or easier than it is.
 7. A mistake in my files is pointed out, and never turned into advice.
-8. I'm never recommended a setup on a guessed center of mass without a warning right under it.
+8. I'm never recommended a setup on a guessed center of mass, or a guessed height for it, without a
+   warning right under it.
 9. If I get a report, every row that I wrote in my route is in it as a stretch of its own, apart
    from the header and blank rows.
+10. The rider that's worked out from a weigh-in, seated as weighed, would really give my rear and
+    caster totals, side-to-side balance and angle.
+11. After a weigh-in, every margin, force and rank is for the weighed me.
 
 ## Other rules
 - "Either direction" is out and back, for all four ways of tipping. The default margin is 5 degrees.
@@ -18,9 +22,10 @@
   doesn't rule the setup out.
 - The margin is for rolling straight, with the bags as listed. Every report says that turning on a
   tilt, or changing the bags, can cost several degrees of it.
-- The center of mass is optional. Without one, a recommendation's last warning says that it rests on
-  a typical adult's, even with `--axle` and `--seat`. There's no such warning if nothing is
-  recommended, or if a center is given, even the typical one.
+- The center of mass is optional. With neither a center nor a weigh-in, a recommendation's last
+  warning says that it rests on a typical adult's, even with `--axle` and `--seat`. After a weigh-in
+  with neither an angle nor a center, it says that of the height alone. There's no such warning if
+  nothing is recommended, or if a center is given, even the typical one.
 - A margin that's met exactly is kept, and a force that equals the hand's strength is within it.
   Both are compared after rounding, to a tenth of a degree and a tenth of a newton.
 - Setups that tie on everything stay in the profile's order, and so do equally hard stretches in the
@@ -38,3 +43,11 @@
   header or in a column that isn't used. The refusal gives the file's line where the first such cell
   begins, counting the header and blank lines. A file with another mistake too may be refused for
   either. Outside quotes, a bare CR is refused as a wrong line ending.
+- A weigh-in's figures are worked out to nine decimal places, and held to their plausible ranges
+  before any further rounding. A range includes its ends. A height that comes from the profile isn't
+  worked out, so it only has the profile's range.
+- A weigh-in's weights and millimeters are printed to the nearest, with a half going away from zero,
+  and zero has no sign. Weights round the same way for the 2.0 kg check. An implausible figure is
+  shown to a tenth, rounded away from its range.
+- The weigh-in's section has a Recommended row exactly when a setup is recommended, even the weighed
+  one. `--axle` and `--seat` don't change the section.
