@@ -118,7 +118,7 @@ pub fn parse(source: [u8]) -> Profile {
 }
 
 // The library places a syntax error by its byte, which is no help to someone in a text editor.
-fn describe(mistake: json.Error, source: [u8]) -> Text {
+pub fn describe(mistake: json.Error, source: [u8]) -> Text {
   if mistake.cause is :not_json and mistake.offset is some(offset) {
     line = source.first_items(offset).count(byte => byte == '\n') + 1
     return "line {line}: this isn't valid JSON"

@@ -4,6 +4,7 @@ import ./profile { Profile }
 import ./route { Stretch, Surface }
 
 pub const profile_json: Str = embed "../examples/profile.json"
+pub const weigh_in_json: Str = embed "../examples/weigh-in.json"
 
 pub fn example_profile() -> Profile {
   profile.parse(profile_json) catch e { panic("the example is invalid: {e.message}") }
