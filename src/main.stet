@@ -1,4 +1,4 @@
-// wheelfit PROFILE ROUTE [--margin DEGREES] [--axle NAME --seat NAME]
+// wheelfit PROFILE ROUTE [--margin DEGREES] [--axle NAME --seat NAME] [--weigh-in FILE]
 
 import cli
 import io
@@ -11,15 +11,17 @@ import ./ranking { Ranking }
 import ./route { InvalidRoute, Route }
 import ./score { keeps_margin }
 import ./setups { Setup }
+import ./weigh_in { InvalidWeighIn, Weighed }
 
 // Ranks a wheelchair's axle and seat positions for a hilly route, out and back.
 // Exits with 0 if a setup is recommended, 1 if none keeps the margin, and 2 for a mistake.
 data Options {
-  profile: cli.File,   // a JSON file with the chair, the rider and the bags
-  route: cli.File,     // a CSV file with name, length_m, slope_pct, tilt_pct and surface
-  margin: Margin = 5,  // how many degrees from tipping the chair must stay
-  axle: Text?,         // with --seat, the setup to follow stretch by stretch, in place of the best
-  seat: Text?,         // the seat hole that goes with --axle
+  profile: cli.File,    // a JSON file with the chair, the rider and the bags
+  route: cli.File,      // a CSV file with name, length_m, slope_pct, tilt_pct and surface
+  margin: Margin = 5,   // how many degrees from tipping the chair must stay
+  axle: Text?,          // with --seat, the setup to follow stretch by stretch, in place of the best
+  seat: Text?,          // the seat hole that goes with --axle
+  weigh_in: cli.File?,  // a JSON file with four scales' readings, to find your center of mass
 } where (axle is none) == (seat is none), "--axle and --seat go together"
 
 Options is cli.Cli {
@@ -27,7 +29,8 @@ Options is cli.Cli {
   route as "ROUTE",
   margin as "--margin DEGREES",
   axle as "--axle NAME",
-  seat as "--seat NAME"
+  seat as "--seat NAME",
+  weigh_in as "--weigh-in FILE"
 }
 
 type Margin = Degrees where 0 < it <= 90, "must be from 0.1 to 90 degrees"
@@ -64,6 +67,27 @@ fn read_route(file: cli.File) -> Route {
   }
 }
 
+fn read_weigh_in(option: cli.File?, given: Profile) -> Weighed? {
+  claim if option is none { succeeds and result is none }
+  claim if succeeds and option is some(file) {
+    any io.read(path, _) returned source {
+      path == file.path()
+        and weigh_in.parse(source) returns readings
+        and weigh_in.work_out(readings, given) returns found
+        and result is some(weighed)
+        and identical(found, weighed)
+    }
+  }
+
+  file = try option
+  weigh_in.work_out(weigh_in.parse(io.read(file.path())), given) catch e {
+    fail match e {
+      io.Error(unread) => Mistake { message: "{file}: {unread.reason}" }
+      InvalidWeighIn(invalid) => Mistake { message: "{file}: {invalid.message}" }
+    }
+  }
+}
+
 fn setup_to_follow(found: Ranking, options: Options) -> Setup {
   claim if succeeds { is_followed(result, found, options) }
 
@@ -91,10 +115,11 @@ spec fn is_followed(setup: Setup, found: Ranking, options: Options) -> Bool {
 // What the rider is told. The sections are printed with a blank line between them.
 data Advice { sections: List<Text>, shown: Setup, exit_code: u8 }
 
-fn advise(rider_profile: Profile, stretches: Route, options: Options) -> Advice {
-  spec chair = rider_profile.chair
-  spec has_safe_setup = any setup in setups.available(chair) {
-    keeps_margin(rider_profile, setup, stretches, options.margin)
+fn advise(given: Profile, weighed: Weighed?, stretches: Route, options: Options) -> Advice {
+  // After a weigh-in, all of these claims are about the weighed rider.
+  spec me = weigh_in.applied(given, weighed)
+  spec has_safe_setup = any setup in setups.available(given.chair) {
+    keeps_margin(me, setup, stretches, options.margin)
   }
 
   claim if succeeds {
@@ -108,27 +133,36 @@ fn advise(rider_profile: Profile, stretches: Route, options: Options) -> Advice 
     result.sections.size > 0
       and is_verdict(
         result.sections[0],
-        ranking.rank(rider_profile, stretches, options.margin),
-        rider_profile.rider,
+        ranking.rank(me, stretches, options.margin),
+        me.rider,
+        weighed,
       )
-      and is_followed(result.shown, ranking.rank(rider_profile, stretches, options.margin), options)
+      and is_followed(result.shown, ranking.rank(me, stretches, options.margin), options)
   }
 
   // Nothing is recommended on a guessed center of mass without a warning under it.
-  claim if succeeds and result.exit_code == 0 and rider_profile.rider.center is none {
+  claim if succeeds and result.exit_code == 0 and given.rider.center is none and weighed is none {
     result.sections[0].ends_with("center of mass. If yours is further back, it may tip.\n")
+  }
+
+  claim if succeeds
+      and result.exit_code == 0
+      and weighed is some(found)
+      and found.is_height_typical {
+    result.sections[0].ends_with("a typical adult's. If yours is higher, it may tip.\n")
   }
 
   // It has all the details of the setup that it follows, which go by the same margin.
   claim if succeeds {
-    every text in Details(rider_profile, result.shown, stretches, options.margin).sections() {
+    every text in Details(me, result.shown, stretches, options.margin).sections() {
       result.sections.has(text)
     }
   }
 
+  rider_profile = weigh_in.applied(given, weighed)
   found = ranking.rank(rider_profile, stretches, options.margin)
   shown = setup_to_follow(found, options)
-  sections = overview.sections(found, rider_profile.rider, stretches)
+  sections = overview.sections(found, rider_profile.rider, weighed, stretches)
     + Details(rider_profile, shown, stretches, found.margin).sections()
     + [overview.caveats(rider_profile)]
   Advice { sections, shown, exit_code: if found.recommended() is none { 1 } else { 0 } }
@@ -136,24 +170,33 @@ fn advise(rider_profile: Profile, stretches: Route, options: Options) -> Advice 
 
 // Returns the exit code.
 fn run(options: Options) -> u8 {
-  // It prints the advice for what's in the two files, and nothing else.
+  // It prints the advice for what's in the files, and nothing else.
   claim if succeeds {
     any read_profile(profile_file) returned rider_profile {
       any read_route(route_file) returned stretches {
-        identical(profile_file, options.profile)
-          and identical(route_file, options.route)
-          and advise(rider_profile, stretches, options) returns advice
-          and io.printed() == advice.sections.join("\n")
-          and result == advice.exit_code
+        any read_weigh_in(weigh_in_file, weighed_profile) returned weighed {
+          identical(profile_file, options.profile)
+            and identical(route_file, options.route)
+            and identical(weigh_in_file, options.weigh_in)
+            and identical(weighed_profile, rider_profile)
+            and advise(rider_profile, weighed, stretches, options) returns advice
+            and io.printed() == advice.sections.join("\n")
+            and result == advice.exit_code
+        }
       }
     }
   }
 
   // A file that's refused counts as a mistake, and then nothing is printed.
-  claim if read_profile failed _ or read_route failed _ { fails Mistake(_) }
+  claim if read_profile failed _ or read_route failed _ or read_weigh_in failed _ {
+    fails Mistake(_)
+  }
+
   claim if fails Mistake(_) { io.printed() == "" }
 
-  advice = advise(read_profile(options.profile), read_route(options.route), options)
+  given = read_profile(options.profile)
+  stretches = read_route(options.route)
+  advice = advise(given, read_weigh_in(options.weigh_in, given), stretches, options)
   io.with_stdout(add => add(advice.sections.join("\n")))
   advice.exit_code
 }

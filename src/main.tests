@@ -230,6 +230,80 @@ test "the whole report, with nothing to recommend" with scenarios {
   })
 }
 
+const height_warning =
+  "  Warning: your center's height is a typical adult's. If yours is higher, it may tip."
+
+// Runs with a weigh-in's file that holds this text.
+fn run_weighed(source: Str, options: Str = "") -> CommandResult {
+  write_file("weigh-in.json", source)
+  run_command("me.json route.csv --weigh-in weigh-in.json {options}")
+}
+
+// `kg` has the four readings: the rear wheels' and then the casters', each with left before right.
+fn weigh_in_json(axle: Str, kg: Str, angle: Str = "", seat: Str = "high") -> Text {
+  readings = kg.words().list()
+  balance = if angle.is_empty() { "" } else { ", \"balance_deg\": {angle}" }
+  """
+    \{"axle": "{axle}", "seat": "{seat}",
+     "rear_kg": \{"left": {readings[0]}, "right": {readings[1]}},
+     "caster_kg": \{"left": {readings[2]}, "right": {readings[3]}}{balance}}
+    """
+}
+
+test "after a weigh-in, the figures are those of a profile with the weighed rider" with scenarios {
+  with_tool(() => {
+    options = each("", "--margin 3", "--margin 20", "--axle A5 --seat high")
+    report = run_weighed(samples.weigh_in_json, options)
+
+    // These are worked out by hand, to more places than the report shows.
+    var me = samples.example_profile()
+    me.rider.kg = 64.5
+    me.rider.center = Center { forward_mm: 178.054264, left_mm: 5.767442, up_mm: 271.004145 }
+    write_file("me.json", json.encode(me))
+    expect report == run_command("me.json route.csv {options}")
+  })
+}
+
+test "after a weigh-in, only a typical height is warned of" with scenarios {
+  with_tool(() => {
+    (has_angle, has_center) = (each(false, true), each(false, true))
+    if has_center {
+      center = `"kg": 64, "center": {"forward_mm": 210, "up_mm": 250},`
+      write_file("me.json", samples.profile_json.replace(`"kg": 64,`, center))
+    }
+
+    source = weigh_in_json("A2", "24.6 23.7 14.4 13.9", if has_angle { "24.8" } else { "" })
+    report = run_weighed(source, each("", "--axle A5 --seat high")).stdout
+    if has_angle or has_center {
+      expect report.starts_with("Recommended: axle A3, seat low\n\n")
+      expect not report.contains("typical")
+    } else {
+      expect report.starts_with("Recommended: axle A3, seat low\n{height_warning}\n\n")
+      expect not report.contains("center of mass")
+    }
+
+    expect not run_weighed(source, "--margin 20").stdout.contains("Warning")
+  })
+}
+
+test "a mistake in a weigh-in names its file, and gives no advice" with scenarios {
+  with_tool(() => {
+    expect run_command("me.json route.csv --weigh-in nothing.json")
+      == refusal("nothing.json: no such file or folder")
+    expect run_weighed("A2, high") == refusal("weigh-in.json: line 1: this isn't valid JSON")
+    expect run_weighed(weigh_in_json("A2", "24.6 23.7 14.4 0"))
+      == refusal(`weigh-in.json: "caster_kg.right": must be from 0.1 to 500 kg`)
+    expect run_weighed(weigh_in_json("A2", "25.1 24.3 14.6 14.2", "24.8"))
+      == refusal("weigh-in.json: the scales make you 66.1 kg, but your profile says 64.0 kg")
+    expect run_weighed(weigh_in_json("A4", "27.0 27.0 11.0 11.1", "20", "low"))
+      == refusal("weigh-in.json: the chair has no setup with axle A4 and seat low")
+    expect run_weighed(weigh_in_json("A2", "14.4 13.9 24.6 23.7", "24.8")) == refusal(
+      "weigh-in.json: your center's height comes to an implausible 583.1 mm up, outside 100 to 500"
+    )
+    expect not run_weighed(weigh_in_json(`\u001b[2J`, "25 24 14 14")).stderr.contains("\u{1b}")
+  })
+}
+
 // These have few values, so that setups and stretches often tie.
 type Step = Int where 0 <= it <= 3
 type Slope = Int where -30 <= it <= 30

@@ -4,20 +4,26 @@ import ./profile { Profile, Rider }
 import ./ranking { Ranking }
 import ./route { Stretch }
 import ./score { Score }
+import ./weigh_in { Weighed }
 import ./wording { section, setup_name, stretch_name }
 
 // Returns the sections, each of which ends with a newline.
-pub fn sections(found: Ranking, rider: Rider, stretches: [Stretch]) -> List<Text> {
-  claim result.size > 0 and is_verdict(result[0], found, rider)
+pub fn sections(
+  found: Ranking,
+  rider: Rider,
+  weighed: Weighed?,
+  stretches: [Stretch],
+) -> List<Text> {
+  claim result.size > 0 and is_verdict(result[0], found, rider, weighed)
 
-  var parts: List<Text> = [verdict(found, rider)]
+  var parts: List<Text> = [verdict(found, rider, weighed)]
   if not found.ranked.is_empty() { parts.push(ranked_table(found)) }
   if not found.ruled_out.is_empty() { parts.push(ruled_out_table(found, stretches)) }
   parts
 }
 
 // The text names the best setup, with each warning that it's due, or says that there is none.
-pub spec fn is_verdict(text: [u8], found: Ranking, rider: Rider) -> Bool {
+pub spec fn is_verdict(text: [u8], found: Ranking, rider: Rider, weighed: Weighed?) -> Bool {
   refusal = "No setup is recommended: each one misses the {found.margin}° tipping margin.\n"
   best = found.ranked.first() else return text == refusal
   (too_hard, slipping) = (best.stretches_beyond_strength, best.slipping_stretches)
@@ -34,10 +40,15 @@ pub spec fn is_verdict(text: [u8], found: Ranking, rider: Rider) -> Bool {
       } else {
         ""
       })
+      + (if weighed is some(me) and me.is_height_typical {
+        "  Warning: your center's height is a typical adult's. If yours is higher, it may tip.\n"
+      } else {
+        ""
+      })
 }
 
-fn verdict(found: Ranking, rider: Rider) -> Text {
-  claim is_verdict(result, found, rider)
+fn verdict(found: Ranking, rider: Rider, weighed: Weighed?) -> Text {
+  claim is_verdict(result, found, rider, weighed)
 
   best = found.recommended()
     else return "No setup is recommended: each one misses the {found.margin}° tipping margin.\n"
@@ -54,6 +65,10 @@ fn verdict(found: Ranking, rider: Rider) -> Text {
   if rider.center is none {
     text += "  Warning: this rests on a typical adult's center of mass."
     text += " If yours is further back, it may tip.\n"
+  }
+
+  if weighed is some(me) and me.is_height_typical {
+    text += "  Warning: your center's height is a typical adult's. If yours is higher, it may tip.\n"
   }
 
   text
