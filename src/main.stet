@@ -9,6 +9,7 @@ import ./passage { Degrees }
 import ./profile { InvalidProfile, Profile }
 import ./ranking { Ranking }
 import ./route { InvalidRoute, Route }
+import ./scales
 import ./score { keeps_margin }
 import ./setups { Setup }
 import ./weigh_in { InvalidWeighIn, Weighed }
@@ -152,6 +153,13 @@ fn advise(given: Profile, weighed: Weighed?, stretches: Route, options: Options)
     result.sections[0].ends_with("a typical adult's. If yours is higher, it may tip.\n")
   }
 
+  // A weigh-in's section comes next, and doesn't depend on the setup that's followed.
+  claim if succeeds and weighed is some(rider) {
+    result.sections.size > 1
+      and result.sections[1]
+        == scales.section(rider, me, ranking.rank(me, stretches, options.margin), stretches)
+  }
+
   // It has all the details of the setup that it follows, which go by the same margin.
   claim if succeeds {
     every text in Details(me, result.shown, stretches, options.margin).sections() {
@@ -162,7 +170,7 @@ fn advise(given: Profile, weighed: Weighed?, stretches: Route, options: Options)
   rider_profile = weigh_in.applied(given, weighed)
   found = ranking.rank(rider_profile, stretches, options.margin)
   shown = setup_to_follow(found, options)
-  sections = overview.sections(found, rider_profile.rider, weighed, stretches)
+  sections = overview.sections(found, rider_profile, weighed, stretches)
     + Details(rider_profile, shown, stretches, found.margin).sections()
     + [overview.caveats(rider_profile)]
   Advice { sections, shown, exit_code: if found.recommended() is none { 1 } else { 0 } }

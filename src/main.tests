@@ -260,7 +260,10 @@ test "after a weigh-in, the figures are those of a profile with the weighed ride
     me.rider.kg = 64.5
     me.rider.center = Center { forward_mm: 178.054264, left_mm: 5.767442, up_mm: 271.004145 }
     write_file("me.json", json.encode(me))
-    expect report == run_command("me.json route.csv {options}")
+    var sections = report.stdout.split_text("\n\n").list()
+    expect sections.remove(1).starts_with("Weigh-in: ")
+    expect CommandResult { ..report, stdout: sections.join("\n\n") }
+      == run_command("me.json route.csv {options}")
   })
 }
 
@@ -301,6 +304,72 @@ test "a mistake in a weigh-in names its file, and gives no advice" with scenario
       "weigh-in.json: your center's height comes to an implausible 583.1 mm up, outside 100 to 500"
     )
     expect not run_weighed(weigh_in_json(`\u001b[2J`, "25 24 14 14")).stderr.contains("\u{1b}")
+  })
+}
+
+const weighed_report: Str = embed "../examples/weighed-report.txt"
+const weighed_typical_height: Str = embed "reports/weighed_typical_height.txt"
+const weighed_with_center: Str = embed "reports/weighed_with_center.txt"
+const weighed_none_recommended: Str = embed "reports/weighed_none_recommended.txt"
+const weighed_is_recommended: Str = embed "reports/weighed_is_recommended.txt"
+
+fn write_inputs(me: Profile, rows: Str) {
+  write_file("me.json", json.encode(me))
+  write_file("route.csv", "name,length_m,slope_pct,tilt_pct,surface\n{rows}")
+}
+
+test "the example's weigh-in gives the report that's kept beside it" with scenarios {
+  with_tool(() => {
+    expect run_weighed(samples.weigh_in_json) == CommandResult { stdout: weighed_report }
+  })
+}
+
+test "the whole report, after a weigh-in with a typical height" with scenarios {
+  with_tool(() => {
+    var me = two_setups()
+    me.rider.push_n = strength((45, 50))
+    write_inputs(me, "Largo,40,1,1,smooth\nBica,70,11,3,calcada\n")
+    expect run_weighed(weigh_in_json("A4", "27.7 27.7 11.3 11.4"))
+      == CommandResult { stdout: weighed_typical_height }
+  })
+}
+
+test "the whole report, after a weigh-in with the profile's height" with scenarios {
+  with_tool(() => {
+    var me = samples.example_profile()
+    me.chair.axle_holes.retain(axle => axle.name is "A1" | "A3" | "A5")
+    me.chair.seat_holes = [
+      SeatHole { name: "back", forward_mm: -15.0, up_mm: 430.0 },
+      SeatHole { name: "front", forward_mm: 20.0, up_mm: 470.0 },
+    ]
+    me.rider.center = Center { forward_mm: 240.0, up_mm: 300.0, left_mm: 20.0 }
+    me.bags = [
+      Bag { kg: 5.0, forward_mm: -120.0, up_mm: 200.0 },
+      Bag { kg: 2.0, forward_mm: 300.0, up_mm: 80.0, left_mm: 60.0 },
+    ]
+    write_inputs(me, "Rua da Prata,120,-10,2,asphalt\n")
+    source = weigh_in_json("A5", "27.6 30.2 7.7 8.6", seat: "front")
+    expect run_weighed(source, "--margin 6 --axle A1 --seat back")
+      == CommandResult { stdout: weighed_with_center }
+  })
+}
+
+test "the whole report, after a weigh-in with nothing to recommend" with scenarios {
+  with_tool(() => {
+    write_inputs(two_setups(), "Beco,50,22,1,calcada\n")
+    expect run_weighed(weigh_in_json("A2", "24.0 24.1 14.0 13.9"))
+      == CommandResult { exit_code: 1, stdout: weighed_none_recommended }
+  })
+}
+
+test "the whole report, after a weigh-in in the setup that's recommended" with scenarios {
+  with_tool(() => {
+    var me = two_setups()
+    me.rider.center = Center { forward_mm: 150.0, up_mm: 320.0, left_mm: -30.0 }
+    me.bags = []
+    write_inputs(me, "Rua da Sé,60,8,-2,concrete\n")
+    expect run_weighed(weigh_in_json("A4", "25.3 25.3 12.6 12.6", "23"))
+      == CommandResult { stdout: weighed_is_recommended }
   })
 }
 

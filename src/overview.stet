@@ -2,21 +2,21 @@
 
 import ./profile { Profile, Rider }
 import ./ranking { Ranking }
-import ./route { Stretch }
+import ./route { Route, Stretch }
+import ./scales
 import ./score { Score }
 import ./weigh_in { Weighed }
 import ./wording { section, setup_name, stretch_name }
 
 // Returns the sections, each of which ends with a newline.
-pub fn sections(
-  found: Ranking,
-  rider: Rider,
-  weighed: Weighed?,
-  stretches: [Stretch],
-) -> List<Text> {
-  claim result.size > 0 and is_verdict(result[0], found, rider, weighed)
+pub fn sections(found: Ranking, me: Profile, weighed: Weighed?, stretches: Route) -> List<Text> {
+  claim result.size > 0 and is_verdict(result[0], found, me.rider, weighed)
+  claim if weighed is some(rider) {
+    result.size > 1 and result[1] == scales.section(rider, me, found, stretches)
+  }
 
-  var parts: List<Text> = [verdict(found, rider, weighed)]
+  var parts: List<Text> = [verdict(found, me.rider, weighed)]
+  if weighed is some(rider) { parts.push(scales.section(rider, me, found, stretches)) }
   if not found.ranked.is_empty() { parts.push(ranked_table(found)) }
   if not found.ruled_out.is_empty() { parts.push(ruled_out_table(found, stretches)) }
   parts

@@ -118,9 +118,9 @@ fn plausible(figure: Figure, calculated: F64) -> F64 {
 
 // Keeps nine decimal places, so that a float's least error can't decide a figure that's exactly at
 // the end of its range, or exactly between two tenths.
-fn without_float_error(number: F64) -> F64 { (number * 1e9).round() / 1e9 }
+pub fn without_float_error(number: F64) -> F64 { (number * 1e9).round() / 1e9 }
 
-fn round_kg(kg: F64) -> RoundedKilograms {
+pub fn round_kg(kg: F64) -> RoundedKilograms {
   RoundedKilograms.from_float(kg, :half_up) else panic("the inputs' ranges keep a weight finite")
 }
 

@@ -1,0 +1,79 @@
+// The part of the report that gives a weigh-in's result, and what the scales should read next.
+
+import unicode
+import ./passage { Degrees }
+import ./profile { Profile }
+import ./ranking { Ranking }
+import ./rig { Rig }
+import ./route { Route }
+import ./score { Score, keeps_margin }
+import ./setups { Setup }
+import ./weigh_in { Weighed, round_kg, without_float_error }
+import ./wording
+
+type Millimeters = Decimal(0)
+
+// `me` is the profile with the weighed rider in it, and `found` is its ranking.
+pub fn section(weighed: Weighed, me: Profile, found: Ranking, stretches: Route) -> Text {
+  alignments: List<unicode.Align> = [:left, :left, :left, :right, :right, :right, :right]
+  wording.section(title(weighed), rows(weighed.setup, me, found, stretches), alignments)
+}
+
+fn title(weighed: Weighed) -> Text {
+  center = weighed.center
+  place = "{round_mm(center.forward_mm)} mm forward, {round_mm(center.left_mm)} mm left"
+  height =
+    "{round_mm(center.up_mm)} mm up{if weighed.is_height_typical { " (typical)" } else { "" }}"
+  "Weigh-in: you are {round_kg(weighed.kg)} kg, centered {place} and {height}"
+}
+
+fn round_mm(mm: F64) -> Millimeters {
+  Millimeters.from_float(mm, :half_up) else panic("a center is within its range")
+}
+
+fn rows(setup: Setup, me: Profile, found: Ranking, stretches: Route) -> List<List<Text>> {
+  // The label agrees with the ranking, which goes by the same rule.
+  claim result.size >= 2
+    and result[1][0] == "Weighed"
+    and (result[1].get(7) == "ruled out") == not keeps_margin(me, setup, stretches, found.margin)
+
+  claim result.size == if found.ranked.is_empty() { 2 } else { 3 }
+  claim if found.ranked.first() is some(best) {
+    result[2].size == 7
+      and result[2][0] == "Recommended"
+      and result[2][1] == best.setup.axle.name
+      and result[2][2] == best.setup.seat.name
+  }
+
+  var lines: List<List<Text>> = [
+    ["", "Axle", "Seat", "Rear scales", "Caster scales", "Margin", "Peak effort"],
+    row("Weighed", Score(me, setup, stretches), me, found.margin),
+  ]
+
+  if found.recommended() is some(best) { lines.push(row("Recommended", best, me, found.margin)) }
+  lines
+}
+
+fn row(label: Str, scored: Score, me: Profile, margin: Degrees) -> List<Text> {
+  (rear_kg, caster_kg) = totals(me, scored.setup)
+  var cells: List<Text> = [
+    label,
+    scored.setup.axle.name,
+    scored.setup.seat.name,
+    "{round_kg(without_float_error(rear_kg))} kg",
+    "{round_kg(without_float_error(caster_kg))} kg",
+    "{scored.margin()}°",
+    "{scored.peak_effort}%",
+  ]
+
+  if scored.margin() < margin { cells.push("ruled out") }
+  cells
+}
+
+// What the rear scales and the caster scales would total, with no bags. Unlike a stretch's loads,
+// these have no rolling resistance, and go below zero if the chair would tip.
+fn totals(me: Profile, setup: Setup) -> (F64, F64) {
+  rig = Rig(Profile { ..me, bags: [] }, setup)
+  caster_kg = rig.kg * rig.center.forward / rig.wheelbase
+  (rig.kg - caster_kg, caster_kg)
+}
