@@ -435,22 +435,68 @@ fn Outing.profile(self) -> Profile {
   me
 }
 
-fn expect_report_as_modeled(outing: Outing) {
+type BodyForward = Int where 140 <= it <= 300
+type BodyLeft = Int where -40 <= it <= 40
+type BodyUp = Int where 150 <= it <= 450
+type TenthsGained = Int where -17 <= it <= 17
+
+// The rider as they really are. With no `up`, the fitter doesn't measure the angle.
+data Sitting { setup: u8, gained: TenthsGained, forward: BodyForward, left: BodyLeft, up: BodyUp? }
+
+fn to_tenth(number: F64) -> F64 { (10.0 * number).round() / 10.0 }
+
+// What a fitter would write down. The rear scales take all of the difference between the sides,
+// apart from a kilogram at the casters.
+fn Sitting.weigh(self, given: Profile) -> model.WeighIn {
+  choices = setups.available(given.chair)
+  setup = choices[Int(@setup) % choices.size]
+  var me = copy given
+  me.rider.kg += F64(@gained) / 10.0
+  me.rider.center = Center {
+    forward_mm: F64(@forward),
+    left_mm: F64(@left),
+    up_mm: F64(@up else 250),
+  }
+
+  (casters, moment, angle) = model.measure(me, setup)
+  rear = me.rider.kg + me.chair.frame.kg + me.chair.rear_wheels_kg - casters
+  shift = (moment - 0.5 * me.chair.caster_track_mm) / me.chair.rear_track_mm
+  kg = [rear / 2.0 + shift, rear / 2.0 - shift, casters / 2.0 + 0.5, casters / 2.0 - 0.5]
+  model.WeighIn { setup, kg: kg.map(to_tenth), angle: @up.map(_ => to_tenth(angle)) }
+}
+
+fn expect_report_as_modeled(outing: Outing, sitting: Sitting? = none) {
   me = outing.profile()
   stretches = outing.streets.map(street => Stretch {
     ..samples.stretch(F64(street.slope), F64(street.tilt), street.surface),
     length_m: 10.0 + 45.0 * F64(street.length),
   })
 
-  margins = model.margins(me, stretches)
+  taken = sitting.map(it => it.weigh(me))
+  margins = model.margins(model.weighed_profile(me, taken), stretches)
   met = margins[Int(outing.margin_of_setup) % margins.size]
   margin = max(if outing.is_margin_missed { met + 1 } else { met }, 1)
-  expected = model.expected(me, stretches, margin, outing.follow)
+  expected = model.expected(me, taken, stretches, margin, outing.follow)
 
-  write_file("me.json", json.encode(me))
   rows =
     stretches.map(it => "{it.name},{it.length_m},{it.slope_pct},{it.tilt_pct},{it.surface.name}\n")
-  ran = run_on(rows.join(""), expected.options)
+  write_inputs(me, rows.join(""))
+  ran = if taken is some(model.WeighIn { setup, kg, angle }) {
+    (readings, degrees) = (kg.map(it => "{it}").join(" "), angle.map(it => "{it}") else "")
+    run_weighed(
+      weigh_in_json(setup.axle.name, readings, degrees, setup.seat.name),
+      expected.options,
+    )
+  } else {
+    run_command("me.json route.csv {expected.options}")
+  }
+
+  // With the seat far ahead of the axle, a real rider can balance past the angle's range.
+  if taken?.angle is some(degrees) and degrees > 60.0 {
+    expect ran == refusal(`weigh-in.json: "balance_deg": must be from 1 to 60 degrees`)
+    return
+  }
+
   expect ran.stderr == ""
   expect model.essentials(ran.stdout) == expected.lines
   expect ran.exit_code == expected.exit_code
@@ -458,4 +504,9 @@ fn expect_report_as_modeled(outing: Outing) {
 
 test "the report and the exit code are those of a plain model" (outing: Outing) with scenarios {
   with_tool(() => expect_report_as_modeled(outing))
+}
+
+test "after a weigh-in, they're still those of the plain model" (outing: Outing, sitting: Sitting)
+    with scenarios {
+  with_tool(() => expect_report_as_modeled(outing, sitting))
 }

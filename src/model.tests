@@ -5,7 +5,7 @@
 // padding.
 
 import ./balance
-import ./profile { Newtons, Profile }
+import ./profile { Center, Newtons, Profile }
 import ./rig { Rig }
 import ./route { Ground, Stretch }
 import ./setups { Setup }
@@ -24,7 +24,7 @@ data Leg {
   grip_used: Int?,  // This is none if a tire slips.
 }
 
-data Trip { axle: Text, seat: Text, legs: List<Leg> }
+data Trip { setup: Setup, axle: Text, seat: Text, legs: List<Leg> }
 
 fn whole(number: F64) -> Int { number.to_int() else panic("it's finite") }
 fn tenths(number: Int) -> Text { (F64(number) / 10.0).to_fixed(1) }
@@ -82,7 +82,7 @@ fn every_trip(me: Profile, stretches: [Stretch]) -> List<Trip> {
         }
       }
 
-      trips.push(Trip { axle: axle.name, seat: seat.name, legs })
+      trips.push(Trip { setup: Setup { axle, seat }, axle: axle.name, seat: seat.name, legs })
     }
   }
 
@@ -118,7 +118,7 @@ fn stretches_in_words(count: Int) -> Text {
   if count == 1 { "1 stretch" } else { "{count} stretches" }
 }
 
-fn overview_lines(me: Profile, ranked: [Trip], ruled_out: [Trip], margin: Int) -> List<Text> {
+fn verdict_lines(me: Profile, ranked: [Trip], margin: Int, is_height_typical: Bool) -> List<Text> {
   var lines = List<Text>()
   if ranked.first() is some(best) {
     lines.push("Recommended: axle {best.axle}, seat {best.seat}")
@@ -136,9 +136,22 @@ fn overview_lines(me: Profile, ranked: [Trip], ruled_out: [Trip], margin: Int) -
       )
     }
 
-    lines.push("Setups that keep a {tenths(margin)}° tipping margin, best first")
+    if is_height_typical {
+      lines.push(
+        "Warning: your center's height is a typical adult's. If yours is higher, it may tip."
+      )
+    }
   } else {
     lines.push("No setup is recommended: each one misses the {tenths(margin)}° tipping margin.")
+  }
+
+  lines
+}
+
+fn ranking_lines(ranked: [Trip], ruled_out: [Trip], margin: Int) -> List<Text> {
+  var lines = List<Text>()
+  if not ranked.is_empty() {
+    lines.push("Setups that keep a {tenths(margin)}° tipping margin, best first")
   }
 
   for at, trip in ranked {
@@ -232,10 +245,95 @@ fn closing_lines(me: Profile) -> List<Text> {
   lines
 }
 
+// `kg` has the rear wheels' readings and then the casters', each with left before right.
+pub data WeighIn { setup: Setup, kg: List<F64>, angle: F64? }
+
+// What a weigh-in would find: the casters' total, the moment to the left and the balance angle.
+pub fn measure(me: Profile, setup: Setup) -> (F64, F64, F64) {
+  rig = Rig(Profile { ..me, bags: [] }, setup)
+  angle = rig.center.forward.atan2(rig.center.up - rig.wheel_radius).to_degrees()
+  (rig.kg * rig.center.forward / rig.wheelbase, rig.kg * rig.center.left, angle)
+}
+
+// A weigh-in's figures have nine places. Even their last bit matters, since the grip that's used
+// can be a whole percentage exactly, as on a 4% slope of calcada.
+fn nine_places(number: F64) -> F64 { number.to_fixed(9).to_float() else panic("it's a number") }
+
+// Finds where `is_past` turns true, by halving the range.
+fn search(from: F64, to: F64, is_past: fn(F64) -> Bool) -> F64 {
+  var low = from, high = to
+  for _ in 0..60 {
+    middle = (low + high) / 2.0
+    if is_past(middle) { high = middle } else { low = middle }
+  }
+
+  nine_places(low)
+}
+
+fn centered(me: Profile, forward_mm: F64, left_mm: F64, up_mm: F64) -> Profile {
+  var moved = copy me
+  moved.rider.center = Center { forward_mm, left_mm, up_mm }
+  moved
+}
+
+// Moves the rider about until they give the readings, where the program solves for them.
+pub fn weighed_profile(given: Profile, weigh_in: WeighIn?) -> Profile {
+  WeighIn { setup, kg, angle } = weigh_in else return given
+  var me = copy given
+  me.rider.kg = nine_places(kg.sum() - given.chair.frame.kg - given.chair.rear_wheels_kg)
+  moment =
+    ((kg[0] - kg[1]) * me.chair.rear_track_mm + (kg[2] - kg[3]) * me.chair.caster_track_mm) / 2.0
+  forward = search(0.0, 400.0, mm => measure(centered(me, mm, 0.0, 100.0), setup).0 > kg[2] + kg[3])
+  left = search(-150.0, 150.0, mm => measure(centered(me, 0.0, mm, 100.0), setup).1 > moment)
+  up = if angle is some(degrees) {
+    search(100.0, 500.0, mm => measure(centered(me, forward, left, mm), setup).2 < degrees)
+  } else {
+    given.rider.center?.up_mm else 250.0
+  }
+
+  centered(me, forward, left, up)
+}
+
+// A half goes away from zero, even if the search has fallen just short of it.
+fn nearest(number: F64) -> Int { whole((number + 1e-7 * number.sign()).round()) }
+
+fn Trip.scales_line(self, me: Profile, margin: Int) -> Text {
+  casters = measure(me, @setup).0
+  rear = me.rider.kg + me.chair.frame.kg + me.chair.rear_wheels_kg - casters
+  scales = "{tenths(nearest(10.0 * rear))} kg {tenths(nearest(10.0 * casters))} kg"
+  label = if @closest().margin < margin { " ruled out" } else { "" }
+  "{@axle} {@seat} {scales} {tenths(@closest().margin)}° {@peak(leg => leg.effort)}%{label}"
+}
+
+fn weigh_in_lines(
+  me: Profile,
+  weighed: Trip,
+  ranked: [Trip],
+  margin: Int,
+  is_height_typical: Bool,
+) -> List<Text> {
+  center = me.rider.center else panic("a weighed rider has a center")
+  var title = "Weigh-in: you are {tenths(nearest(10.0 * me.rider.kg))} kg, centered"
+  title += " {nearest(center.forward_mm)} mm forward, {nearest(center.left_mm)} mm left"
+  title += " and {nearest(center.up_mm)} mm up"
+  if is_height_typical { title += " (typical)" }
+
+  var lines: List<Text> = [title, "Weighed {weighed.scales_line(me, margin)}"]
+  if ranked.first() is some(best) { lines.push("Recommended {best.scales_line(me, margin)}") }
+  lines
+}
+
 pub data Expected { options: Text, lines: List<Text>, exit_code: u8 }
 
 // `margin` is in tenths of a degree, and `follow` picks a setup to ask for by name.
-pub fn expected(me: Profile, stretches: [Stretch], margin: Int, follow: u8?) -> Expected {
+pub fn expected(
+  given: Profile,
+  weigh_in: WeighIn?,
+  stretches: [Stretch],
+  margin: Int,
+  follow: u8?,
+) -> Expected {
+  me = weighed_profile(given, weigh_in)
   trips = every_trip(me, stretches)
   ranked =
     trips.filter(trip => trip.closest().margin >= margin).sorted_by(trip => trip.priorities())
@@ -248,9 +346,17 @@ pub fn expected(me: Profile, stretches: [Stretch], margin: Int, follow: u8?) -> 
     options += " --axle {shown.axle} --seat {shown.seat}"
   }
 
+  is_height_typical = weigh_in is some(taken) and taken.angle is none and given.rider.center is none
+  var opening = verdict_lines(me, ranked, margin, is_height_typical)
+  if weigh_in is some(taken) {
+    weighed = trips.first_where(trip => trip.setup == taken.setup) else panic("it's the chair's")
+    opening += weigh_in_lines(me, weighed, ranked, margin, is_height_typical)
+  }
+
   Expected {
     options,
-    lines: overview_lines(me, ranked, ruled_out, margin)
+    lines: opening
+      + ranking_lines(ranked, ruled_out, margin)
       + detail_lines(shown, margin)
       + closing_lines(me),
     exit_code: if ranked.is_empty() { 1 } else { 0 },
