@@ -119,7 +119,7 @@ data Advice { sections: List<Text>, shown: Setup, exit_code: u8 }
 fn advise(given: Profile, weighed: Weighed?, stretches: Route, options: Options) -> Advice {
   // After a weigh-in, all of these claims are about the weighed rider.
   spec me = weigh_in.applied(given, weighed)
-  spec has_safe_setup = any setup in setups.available(given.chair) {
+  spec has_safe_setup = any setup in setups.available(me.chair) {
     keeps_margin(me, setup, stretches, options.margin)
   }
 

@@ -176,6 +176,13 @@ test "a center is plausible up to 150 mm to either side" {
     == "your center comes to an implausible -150.8 mm left, outside -150 to 150"
 }
 
+test "every angle's tangent is within the range that the proofs go by" {
+  for tenths in 10..=600 {
+    radians = (F64(tenths) / 10.0).to_radians()
+    expect near(tangent(Degrees.units(tenths)) * radians.cos(), radians.sin())
+  }
+}
+
 // The rig is built forward from the rider, and shares none of the weigh-in's arithmetic.
 fn expect_same_readings(readings: Readings, given: Profile, weighed: Weighed) {
   rig = Rig(Profile { ..applied(given, weighed), bags: [] }, weighed.setup)
