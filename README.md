@@ -13,11 +13,13 @@ too close to tipping, and ranks the rest.
     tmp/main examples/profile.json examples/route.csv
     tmp/main examples/profile.json examples/route.csv --margin 8
     tmp/main examples/profile.json examples/route.csv --axle A1 --seat high
+    tmp/main examples/profile.json examples/route.csv --weigh-in examples/weigh-in.json
 
 The first run prints [examples/report.txt](examples/report.txt). After the ranking, the report follows
 the recommended setup stretch by stretch, marks the three hardest stretches, and lists all that are
 beyond your strength. `--axle` and `--seat` follow another setup, such as the one you have now.
 `--margin` sets how many degrees from tipping the chair must stay, which is otherwise 5.
+`--weigh-in` finds your center of mass from [a weigh-in](#a-weigh-in).
 
 It exits with 0 if a setup is recommended, 1 if none keeps the margin, 2 for a mistake in the input,
 and 3 if the report couldn't be written. If a pipe's reader stops early, as `head` does, it may be 141.
@@ -51,7 +53,51 @@ anything that's off center, which is negative on the right.
 
 Your center of mass matters most: 10 mm is worth about 0.7° of margin. It's further back than the
 typical one if you lean back, or if your legs are light or amputated, so ask your fitter to measure it.
-Until you give one, every recommendation has a warning under it.
+Until you give one or a weigh-in, every recommendation has a warning under it.
+
+## A weigh-in
+
+With four scales and a level, your fitter can find your weight and center of mass. Sit still in any
+of your chair's setups, with no bags, on a level floor and with a scale under each wheel. The casters
+must touch where your profile says, as they do after rolling forward. Write the readings in a file
+like [examples/weigh-in.json](examples/weigh-in.json), and name it with `--weigh-in`:
+
+    {"axle": "A2", "seat": "high",
+     "rear_kg": {"left": 24.6, "right": 23.7},
+     "caster_kg": {"left": 14.4, "right": 13.9},
+     "balance_deg": 24.8}
+
+| Field | What it is |
+|-|-|
+| `axle`, `seat` | The holes that the chair was set up with |
+| `rear_kg`, `caster_kg` | Each scale's reading, from 0.1 to 500 kg. Left is your left |
+| `balance_deg` | Optional. How far the chair leans back when it's balanced, with you in it, on its unbraked rear wheels, from 1 to 60 degrees. Have your fitter hold the chair |
+
+Each number has at most one decimal place. Your weight is the readings' total, less the frame and
+the rear wheels. The readings give your center's forward and left, and the angle gives its height.
+These replace your profile's weight and center in every setup and figure, and your bags are added as
+usual. Without an angle, the height is that of your profile's center, or else the typical one, which
+is marked `(typical)` and warned of under a recommendation.
+
+[The report](examples/weighed-report.txt) then has this section below the recommendation:
+
+    Weigh-in: you are 64.5 kg, centered 178 mm forward, 6 mm left and 271 mm up
+                   Axle  Seat  Rear scales  Caster scales  Margin  Peak effort
+      Weighed      A2    high      48.3 kg        28.3 kg    8.0°          97%
+      Recommended  A3    low       50.8 kg        25.8 kg    6.7°          92%
+
+The center is measured from the seat's corner, and rightward is negative. The scales are what each
+pair would total in that setup without bags, so your fitter can check the change against them. **A
+negative caster total means that the chair would tip backward on a level floor without your bags.**
+Margin and peak effort are for your route, with your bags. The weighed setup is marked `ruled out` if
+it misses your margin.
+
+A weigh-in is refused if your chair has no such setup, or if the weight is more than 2.0 kg from your
+profile's. It's refused as implausible if what's worked out is outside 5 to 500 kg, 0 to 400 mm
+forward, 150 mm to either side, or 100 to 500 mm up.
+
+**Check which reading is which.** Swapped readings that stay plausible, whether left for right or
+rear for casters, aren't caught.
 
 ## Your route
 
@@ -120,7 +166,9 @@ Proved, for every input that gets an answer:
 - The report's first line recommends the first setup in that ranking, or says that there is none. A
   warning follows exactly when that setup slips or is too hard on some stretch, out or back, with
   the number of such stretches. The warning about a typical adult's center of mass comes last,
-  exactly when a setup is recommended and your profile gives no center.
+  exactly when a setup is recommended and you give neither a center nor a weigh-in. The one about a
+  typical height comes last, exactly when a setup is recommended after a weigh-in that has no angle,
+  and your profile gives no center.
 - The report follows the setup that you asked for, or else the recommended one, or else the nearest
   miss. Its list of what's beyond your strength has a row for each stretch and direction where a
   calculated hand force, pushing or braking, is more than you gave for that hand. It has no other
@@ -131,6 +179,15 @@ Proved, for every input that gets an answer:
   a kind with one name.
 - In a route that's accepted, no cell spans lines. It has at least as many stretches as there are
   rows below the header that aren't blank. Rows and cells are as Stet's CSV library defines them.
+- A weigh-in that's accepted names a setup that your chair has. The rider that's worked out, with the
+  chair, weighs what the scales total, to a milligram. Their moments match the caster total, the
+  side-to-side balance and the angle's tangent, to a gram times a millimeter. Without an angle, the
+  height is your profile's or else the typical one. What's worked out is within the plausible ranges,
+  and the rounded weight is within 2.0 kg of your profile's.
+- After a weigh-in, all that's said above of setups and the report is for your profile with that
+  weight and center, and with nothing else changed. The weigh-in's section comes second. It marks the
+  weighed setup as ruled out exactly when that misses your margin, and has a row that names the
+  recommended setup exactly when there is one.
 
 Checked on every run: each number is within its range, as it's read. The program also stops, before
 it prints anything, if a figure that it has to round isn't finite. That this never happens is only
@@ -146,6 +203,9 @@ Only tested:
   tables: the ranking, the setups that are ruled out, each stretch with its warnings, and the hardest
   stretches. So are the report's closing lines. Whole reports are compared with a plain model's, on
   generated chairs and routes. That model shares the program's physics.
-- The rest of parsing the two files and the command line, such as guessing the route's separator
+- A weigh-in's angle being turned into its tangent, how its figures are rounded and printed, and the
+  scales, margins and efforts in its section. The rider that's worked out is also put back in the
+  calculated chair, to see that it gives the readings, and the plain model finds the rider by search.
+- The rest of parsing the files and the command line, such as guessing the route's separator
   and giving each stretch its own row's values. So are the messages about mistakes, their lines, and
-  that a route without mistakes is accepted.
+  that a route or a weigh-in without mistakes is accepted.

@@ -11,7 +11,7 @@ expect_exit() {
   [ "$code" = "$expected" ] || { echo "$*: expected exit $expected, got $code: $(cat err)"; exit 1; }
 }
 
-cp "$examples/profile.json" "$examples/route.csv" .
+cp "$examples/profile.json" "$examples/route.csv" "$examples/weigh-in.json" .
 
 expect_exit 0 profile.json route.csv
 diff "$examples/report.txt" out
@@ -21,6 +21,9 @@ grep -q '^Recommended: axle A3, seat low$' out
 
 expect_exit 0 profile.json route.csv --axle A1 --seat high
 grep -q '^Beyond your strength with axle A1, seat high, in route order$' out
+
+expect_exit 0 profile.json route.csv --weigh-in weigh-in.json
+diff "$examples/weighed-report.txt" out
 
 expect_exit 1 profile.json route.csv --margin 20
 expect_exit 2 profile.json missing.csv

@@ -1,6 +1,7 @@
 #!/bin/sh
 # Runs 200 setups over 20,000 stretches, which is far more than any real chair or route has, and
-# checks that every stretch that's too hard is still listed, in route order.
+# checks that every stretch that's too hard is still listed, in route order, with or without a
+# weigh-in.
 set -eu
 
 holes() {
@@ -28,6 +29,19 @@ awk 'BEGIN {
   for (n = 1; n <= 20000; n++) print "street,10," (n % 7 ? n % 3 : -12) "," (n % 5 - 2) ",asphalt"
 }' > route.csv
 
-"$PROGRAM" profile.json route.csv > out
-awk '/^Beyond your strength/ { listing = 1 } listing && $2 == "street" { print $1, $3 }' out > listed
-awk 'BEGIN { for (n = 7; n <= 20000; n += 7) print n ". back" }' | diff - listed
+cat > weigh-in.json <<END
+{
+  "axle": "h8", "seat": "h8", "balance_deg": 24.8,
+  "rear_kg": { "left": 24.6, "right": 23.7 }, "caster_kg": { "left": 14.4, "right": 13.9 }
+}
+END
+
+check_listing() {
+  "$PROGRAM" profile.json route.csv "$@" > out
+  awk '/^Beyond your strength/ { listing = 1 } listing && $2 == "street" { print $1, $3 }' out > listed
+  awk 'BEGIN { for (n = 7; n <= 20000; n += 7) print n ". back" }' | diff - listed
+}
+
+check_listing
+check_listing --weigh-in weigh-in.json
+grep -q '^  Weighed  *h8  *h8  *48.3 kg  *28.3 kg ' out
