@@ -13,9 +13,14 @@ import ./wording
 
 type Millimeters = Decimal(0)
 
+const alignments: List<unicode.Align> = [:left, :left, :left, :right, :right, :right, :right]
+
 // `me` is the profile with the weighed rider in it, and `found` is its ranking.
 pub fn section(weighed: Weighed, me: Profile, found: Ranking, stretches: Route) -> Text {
-  alignments: List<unicode.Align> = [:left, :left, :left, :right, :right, :right, :right]
+  // What's claimed of the rows holds for the table that's printed.
+  claim result
+    == wording.section(title(weighed), rows(weighed.setup, me, found, stretches), alignments)
+
   wording.section(title(weighed), rows(weighed.setup, me, found, stretches), alignments)
 }
 
