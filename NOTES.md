@@ -1,9 +1,17 @@
 # Notes
 
+## Open questions
+- Should a short stretch count toward every margin that's shown? The ticket for `--short` judges
+  setups as if short stretches weren't there, which could recommend one that tips on a driveway.
+  Rule 2 outranks that, so a short stretch still rules a setup out. Where a setup keeps the margin on
+  it, the ticket is followed, so its least margin in the ranking can be wider than its margin on that
+  stretch. Counting it there too would be more cautious, and could reorder setups that tie on effort.
+
 ## Rules that must always hold
 1. I'm only offered mounting holes that my chair really has, and every setup that it has is tried.
-2. A setup that misses my tipping margin on any stretch, out or back, is never recommended.
-3. Every stretch that's beyond my strength is listed, in route order.
+2. A setup that misses my tipping margin on any stretch, however short, out or back, is never
+   recommended.
+3. Every stretch that's beyond my strength, however short, is listed, in route order.
 4. If any setup keeps my margin, I'm recommended one, and no other that keeps it ranks better.
 5. The wheel loads and hand forces really would hold my chair steady on that pavement.
 6. Rounding never makes a setup look safer or easier than it is.
@@ -15,6 +23,8 @@
 10. The rider that's worked out from a weigh-in, seated as weighed, would really give my rear and
     caster totals, side-to-side balance and angle.
 11. After a weigh-in, every margin, force and rank is for the weighed me.
+12. A short stretch never changes a setup's peak or average effort.
+13. Without `--short`, or when no stretch is short, my report is exactly as it was before that option.
 
 ## Other rules
 - "Either direction" is out and back, for all four ways of tipping. The default margin is 5 degrees.
@@ -51,3 +61,8 @@
   shown to a tenth, rounded away from its range.
 - The weigh-in's section has a Recommended row exactly when a setup is recommended, even the weighed
   one. `--axle` and `--seat` don't change the section.
+- A setup that keeps the margin everywhere is shown and ranked with its least margin on the stretches
+  that aren't short. One that's ruled out is shown and ordered with its least on the whole route, in
+  the weigh-in's row too, so the figure and the place always explain why it's ruled out.
+- The peak forces at each hand leave out short stretches, as the efforts do.
+- A stretch's length isn't rounded to see if it's short, so 2.01 m isn't short with `--short 2`.
