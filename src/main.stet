@@ -134,11 +134,11 @@ fn advise(given: Profile, weighed: Weighed?, stretches: Route, options: Options)
     result.sections.size > 0
       and is_verdict(
         result.sections[0],
-        ranking.rank(me, stretches, options.margin),
+        ranking.rank(me, stretches, options.margin, none),
         me.rider,
         weighed,
       )
-      and is_followed(result.shown, ranking.rank(me, stretches, options.margin), options)
+      and is_followed(result.shown, ranking.rank(me, stretches, options.margin, none), options)
   }
 
   // Nothing is recommended on a guessed center of mass without a warning under it.
@@ -157,7 +157,7 @@ fn advise(given: Profile, weighed: Weighed?, stretches: Route, options: Options)
   claim if succeeds and weighed is some(rider) {
     result.sections.size > 1
       and result.sections[1]
-        == scales.section(rider, me, ranking.rank(me, stretches, options.margin), stretches)
+        == scales.section(rider, me, ranking.rank(me, stretches, options.margin, none), stretches)
   }
 
   // It has all the details of the setup that it follows, which go by the same margin.
@@ -168,7 +168,7 @@ fn advise(given: Profile, weighed: Weighed?, stretches: Route, options: Options)
   }
 
   rider_profile = weigh_in.applied(given, weighed)
-  found = ranking.rank(rider_profile, stretches, options.margin)
+  found = ranking.rank(rider_profile, stretches, options.margin, none)
   shown = setup_to_follow(found, options)
   sections = overview.sections(found, rider_profile, weighed, stretches)
     + Details(rider_profile, shown, stretches, found.margin).sections()

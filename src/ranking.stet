@@ -2,12 +2,13 @@
 
 import ./passage { Degrees }
 import ./profile { Chair, Profile }
-import ./route { Route }
+import ./route { Route, ShortLimit }
 import ./score { Score, keeps_margin }
 import ./setups { is_real }
 
 pub type Ranking {
   pub readonly margin: Degrees,
+  pub readonly short: ShortLimit?,
   pub readonly ranked: List<Score>,     // The best comes first.
   pub readonly ruled_out: List<Score>,  // The nearest miss comes first.
 }
@@ -33,7 +34,7 @@ pub spec fn is_better(one: Score, other: Score) -> Bool {
   } else if one.average_effort != other.average_effort {
     one.average_effort < other.average_effort
   } else {
-    one.margin() > other.margin()
+    one.ranking_margin > other.ranking_margin
   }
 }
 
@@ -48,14 +49,15 @@ fn rank_key(scored: Score) -> (Int, Int, Int, Int, Int) {
     scored.stretches_beyond_strength,
     scored.peak_effort,
     scored.average_effort.units,
-    -scored.margin().units,
+    -scored.ranking_margin.units,
   )
 }
 
-pub fn rank(profile: Profile, stretches: Route, margin: Degrees) -> Ranking {
-  claim result.margin == margin
+pub fn rank(profile: Profile, stretches: Route, margin: Degrees, short: ShortLimit?) -> Ranking {
+  claim result.margin == margin and result.short == short
 
-  // Whatever is ranked can be bolted together, and keeps the margin everywhere.
+  // Whatever is ranked can be bolted together, and keeps the margin everywhere, even on a short
+  // stretch.
   claim every scored in result.ranked {
     is_real(profile.chair, scored.setup.axle, scored.setup.seat)
       and keeps_margin(profile, scored.setup, stretches, margin)
@@ -79,9 +81,12 @@ pub fn rank(profile: Profile, stretches: Route, margin: Degrees) -> Ranking {
 
   // None is listed twice, and each has its own figures.
   claim result.ranked.size + result.ruled_out.size == setups.available(profile.chair).size
-  claim every scored in result.ranked { identical(scored, Score(profile, scored.setup, stretches)) }
+  claim every scored in result.ranked {
+    identical(scored, Score(profile, scored.setup, stretches, short))
+  }
+
   claim every scored in result.ruled_out {
-    identical(scored, Score(profile, scored.setup, stretches))
+    identical(scored, Score(profile, scored.setup, stretches, short))
   }
 
   // The best comes first, and setups that tie on everything stay in the profile's order.
@@ -102,9 +107,10 @@ pub fn rank(profile: Profile, stretches: Route, margin: Degrees) -> Ranking {
     }
   }
 
-  scores = setups.available(profile.chair).map(setup => Score(profile, setup, stretches))
+  scores = setups.available(profile.chair).map(setup => Score(profile, setup, stretches, short))
   Ranking {
     margin,
+    short,
     ranked: best_first(scores, margin),
     ruled_out: nearest_miss_first(scores, margin),
   }

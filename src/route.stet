@@ -21,6 +21,13 @@ pub table Surface | wheel_resistance_mm: F64 | caster_resistance_mm: F64 | grip:
 pub type Grade = F64 where -70.0 <= it <= 70.0, "must be from -70 to 70 percent"
 pub type Meters = F64 where 0.01 <= it <= 1e6, "must be from 0.01 to 1,000,000 m"
 
+// A stretch of this many meters or less is short. With no limit, none is.
+pub type ShortLimit = Decimal(1) where 0.1 <= it <= 5, "must be from 0.1 to 5 m"
+
+pub fn is_short(length_m: Meters, short: ShortLimit?) -> Bool {
+  short is some(limit) and length_m <= F64(limit)
+}
+
 // The grades are as the rider meets them on the way out.
 pub data Stretch {
   name: Name,

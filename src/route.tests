@@ -233,3 +233,12 @@ test "each surface has the figures that the README gives" {
   resistances = "{surface.wheel_resistance_mm} mm | {surface.caster_resistance_mm} mm"
   expect readme.contains("\n| `{surface.name}` | {surface.grip} | {resistances} |\n")
 }
+
+test "a stretch is short up to exactly the limit, as both are written" {
+  limit = ShortLimit.units(each(1..=50))
+  rows =
+    ["{limit - 0.1}9", "{limit}", "{limit}00", "{limit}00000001"].map(m => "Rua,{m},0,0,smooth")
+  stretches = parse("name,length_m,slope_pct,tilt_pct,surface\n{rows.join("\n")}")
+  expect stretches.map(it => is_short(it.length_m, limit)) == [true, true, true, false]
+  expect not stretches.any(it => is_short(it.length_m, none))
+}

@@ -14,6 +14,11 @@ pub fn stretch(slope_pct: F64, tilt_pct: F64 = 0.0, surface: Surface = :asphalt)
   Stretch { name: "Rua", length_m: 100.0, slope_pct, tilt_pct, surface }
 }
 
+// A stretch that's short at a limit of 2 m.
+pub fn driveway(slope_pct: F64, tilt_pct: F64 = 0.0, surface: Surface = :asphalt) -> Stretch {
+  Stretch { name: "Driveway", length_m: 2.0, slope_pct, tilt_pct, surface }
+}
+
 // Returns the lines of a section below its title, with single spaces between their words.
 pub fn rows_of(text: Str) -> List<Text> {
   text.lines()[1..].map(line => line.words().list().join(" "))

@@ -52,7 +52,7 @@ fn rows(setup: Setup, me: Profile, found: Ranking, stretches: Route) -> List<Lis
 
   var lines: List<List<Text>> = [
     ["", "Axle", "Seat", "Rear scales", "Caster scales", "Margin", "Peak effort"],
-    row("Weighed", Score(me, setup, stretches), me, found.margin),
+    row("Weighed", Score(me, setup, stretches, found.short), me, found.margin),
   ]
 
   if found.recommended() is some(best) { lines.push(row("Recommended", best, me, found.margin)) }
@@ -61,17 +61,20 @@ fn rows(setup: Setup, me: Profile, found: Ranking, stretches: Route) -> List<Lis
 
 fn row(label: Str, scored: Score, me: Profile, margin: Degrees) -> List<Text> {
   (rear_kg, caster_kg) = totals(me, scored.setup)
+
+  // The margin is the one that the setup has in the ranking, or among those that are ruled out.
+  is_ruled_out = scored.margin() < margin
   var cells: List<Text> = [
     label,
     scored.setup.axle.name,
     scored.setup.seat.name,
     "{round_kg(without_float_error(rear_kg))} kg",
     "{round_kg(without_float_error(caster_kg))} kg",
-    "{scored.margin()}°",
+    "{if is_ruled_out { scored.margin() } else { scored.ranking_margin }}°",
     "{scored.peak_effort}%",
   ]
 
-  if scored.margin() < margin { cells.push("ruled out") }
+  if is_ruled_out { cells.push("ruled out") }
   cells
 }
 

@@ -9,7 +9,7 @@ fn weighed_at(center: Center, kg: F64 = 64.0) -> Weighed {
 fn rows_for(weighed: Weighed, given: Profile, margin: Degrees) -> List<Text> {
   me = weigh_in.applied(given, weighed)
   stretches: Route = [samples.stretch(0.0)]
-  samples.rows_of(section(weighed, me, ranking.rank(me, stretches, margin), stretches))
+  samples.rows_of(section(weighed, me, ranking.rank(me, stretches, margin, none), stretches))
 }
 
 test "a half rounds away from zero, and zero has no sign" {
@@ -31,7 +31,21 @@ test "the casters' scales are negative in a setup that only a bag holds down" {
 test "the weighed setup is ruled out only if it misses the margin" {
   weighed = weighed_at(Center { forward_mm: 150.0, up_mm: 250.0 })
   me = samples.example_profile()
-  has = Score(weigh_in.applied(me, weighed), weighed.setup, [samples.stretch(0.0)]).margin()
+  has = Score(weigh_in.applied(me, weighed), weighed.setup, [samples.stretch(0.0)], none).margin()
   expect rows_for(weighed, me, has)[1].ends_with("%")
   expect rows_for(weighed, me, has + 0.1)[1].ends_with("% ruled out")
+}
+
+test "a short stretch only shows in the weighed setup's row if that's ruled out" {
+  weighed = weighed_at(Center { forward_mm: 210.0, up_mm: 250.0 })
+  me = weigh_in.applied(samples.example_profile(), weighed)
+  stretches: Route = [samples.stretch(0.0), samples.driveway(14.0)]
+  flat = Score(me, weighed.setup, [stretches[0]], none)
+  (margin, ending) = each(
+    (Degrees.units(105), "{flat.margin()}° {flat.peak_effort}%"),
+    (Degrees.units(106), "10.5° {flat.peak_effort}% ruled out"),
+  )
+
+  text = section(weighed, me, ranking.rank(me, stretches, margin, 2), stretches)
+  expect samples.rows_of(text)[1].ends_with(" kg {ending}")
 }

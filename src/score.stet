@@ -6,7 +6,7 @@ import ./passage {
 }
 import ./profile { Profile, Rider }
 import ./rig { Rig }
-import ./route { Direction, Meters, Route, Stretch }
+import ./route { Direction, Meters, Route, ShortLimit, Stretch, is_short }
 import ./setups { Setup }
 import ./trip { Crossing, is_too_hard }
 
@@ -21,6 +21,9 @@ pub data Score {
   closest_call: ClosestCall,
   slipping_stretches: Int,
   stretches_beyond_strength: Int,
+
+  // Those count every stretch, and these leave out the short ones.
+  ranking_margin: Degrees,
   peak_effort: Int,
   average_effort: Percent,  // This is by distance, out and back.
   peak_hands: Hands,        // The largest force at each hand, whether it pushes or brakes.
@@ -45,9 +48,12 @@ pub spec fn slips_on(rig: Rig, stretch: Stretch) -> Bool {
     or loses_grip(balance.solve(rig, stretch.ground(:back)))
 }
 
+// This is for the whole route, since a chair can tip on a stretch of any length.
 pub fn Score.margin(self) -> Degrees { @closest_call.tipping.margin }
 
-pub fn Score.new(profile: Profile, setup: Setup, stretches: Route) -> Score {
+pub fn Score.new(profile: Profile, setup: Setup, stretches: Route, short: ShortLimit?) -> Score {
+  require stretches.any(stretch => not is_short(stretch.length_m, short))
+
   claim identical(result.setup, setup)
   claim every margin: Degrees {
     (result.margin() >= margin) == keeps_margin(profile, setup, stretches, margin)
@@ -60,7 +66,8 @@ pub fn Score.new(profile: Profile, setup: Setup, stretches: Route) -> Score {
       or is_too_hard(rig, profile.rider, stretch, :back)
   })
 
-  claim result.peak_effort == peak_effort(trip.ride(profile, setup, stretches))
+  spec others = stretches.filter(stretch => not is_short(stretch.length_m, short))
+  claim result.peak_effort == peak_effort(trip.ride(profile, setup, others))
 
   // The closest call names a stretch and a direction where the margin really is that small.
   spec call = result.closest_call
@@ -70,20 +77,26 @@ pub fn Score.new(profile: Profile, setup: Setup, stretches: Route) -> Score {
       balance.solve(rig, stretches[call.at].ground(call.direction)).margins,
     )
 
-  crossings = trip.ride(profile, setup, stretches)
+  var crossings = trip.ride(profile, setup, stretches)
   prove crossings.count(crossing => crossing.out.effort > 100 or crossing.back.effort > 100)
     == stretches.count(stretch => {
       is_too_hard(rig, profile.rider, stretch, :out)
         or is_too_hard(rig, profile.rider, stretch, :back)
     })
 
+  closest = closest_call(crossings)
+  slipping_stretches = crossings.count(crossing => crossing.slips())
+  stretches_beyond_strength = trip.beyond_strength(crossings).size
+
+  crossings.retain(crossing => not is_short(crossing.length_m, short))
   Score {
     setup,
-    closest_call: closest_call(crossings),
-    slipping_stretches: crossings.count(crossing => crossing.slips()),
-    stretches_beyond_strength: trip.beyond_strength(crossings).size,
+    closest_call: closest,
+    slipping_stretches,
+    stretches_beyond_strength,
+    ranking_margin: closest_call(crossings).tipping.margin,
     peak_effort: peak_effort(crossings),
-    average_effort: average_effort(stretches, crossings),
+    average_effort: average_effort(crossings),
     peak_hands: peak_hands(crossings),
   }
 }
@@ -135,10 +148,10 @@ fn peak_hands(crossings: [Crossing]) -> Hands {
 }
 
 // This is in whole numbers, since rounding up would turn a float's least error into a tenth.
-fn average_effort(stretches: Route, crossings: [Crossing]) -> Percent {
+fn average_effort(crossings: [Crossing]) -> Percent {
   var weighted = i128(0), there_and_back = i128(0)
-  for at, crossing in crossings {
-    length = nanometers(stretches[at].length_m)
+  for crossing in crossings {
+    length = nanometers(crossing.length_m)
     weighted += length * (crossing.out.effort + crossing.back.effort)
     there_and_back += 2 * length
   }

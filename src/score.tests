@@ -1,8 +1,8 @@
 import ./samples
 
-fn score_of(stretches: Route) -> Score {
+fn score_of(stretches: Route, short: ShortLimit? = none) -> Score {
   example = samples.example_profile()
-  Score(example, setups.available(example.chair)[0], stretches)
+  Score(example, setups.available(example.chair)[0], stretches, short)
 }
 
 fn crossing_of(stretch: Stretch) -> Crossing {
@@ -47,7 +47,7 @@ test "the average effort rounds up" {
 test "on a level street, the average effort is the peak effort" {
   street = Stretch { ..samples.stretch(0.0, surface: :cobbles), length_m: 171.7 }
   example = samples.example_profile()
-  found = Score(example, each(setups.available(example.chair)), [street])
+  found = Score(example, each(setups.available(example.chair)), [street], none)
   expect found.average_effort == Percent(found.peak_effort)
 }
 
@@ -82,4 +82,19 @@ test "the peaks are the worst of the trip, and the average goes by distance" {
   expect found.peak_hands.left == hard.back.hands.left
   expect found.peak_hands.right == max(hard.back.hands.right, -hard.out.hands.right)
   expect found.average_effort.units == 8 * easy.out.effort + hard.out.effort + hard.back.effort
+}
+
+test "a short stretch only adds to the counts and the closest call" {
+  (flat, hill) = (samples.stretch(0.0), samples.stretch(-8.0, 3.0))
+  ramp = samples.driveway(each(-30.0, 30.0), surface: :wet_calcada)
+  found = score_of([flat, ramp, hill], 2)
+  expect found.closest_call.at == 1 and found.margin() < found.ranking_margin
+  expect found == Score {
+    ..score_of([flat, hill]),
+    closest_call: score_of([flat, ramp, hill]).closest_call,
+    slipping_stretches: 1,
+    stretches_beyond_strength: 1,
+  }
+
+  expect score_of([flat, ramp, hill], 1.9) == score_of([flat, ramp, hill])
 }

@@ -3,11 +3,11 @@
 import ./passage { Passage, overpowers }
 import ./profile { Profile, Rider }
 import ./rig { Rig }
-import ./route { Direction, Stretch }
+import ./route { Direction, Meters, Stretch }
 import ./setups { Setup }
 
 // One stretch, both ways. A trip has one of these for each stretch, in route order.
-pub data Crossing { out: Passage, back: Passage }
+pub data Crossing { length_m: Meters, out: Passage, back: Passage }
 
 // One stretch, going one way. `at` is the stretch's position in the route.
 pub data Leg { at: Size, direction: Direction }
@@ -52,6 +52,7 @@ pub fn ride(profile: Profile, setup: Setup, stretches: [Stretch]) -> List<Crossi
 
   loaded = Rig(profile, setup)
   stretches.map(stretch => Crossing {
+    length_m: stretch.length_m,
     out: Passage(loaded, profile.rider, stretch.ground(:out)),
     back: Passage(loaded, profile.rider, stretch.ground(:back)),
   })
