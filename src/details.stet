@@ -4,7 +4,7 @@ import unicode
 import ./passage { Degrees, Passage }
 import ./profile { Newtons, Profile }
 import ./rig { Rig }
-import ./route { Direction, Stretch }
+import ./route { Direction, ShortLimit, Stretch, is_short }
 import ./score { keeps_margin }
 import ./setups { Setup }
 import ./trip { Crossing, Leg, comes_before, is_too_hard }
@@ -16,6 +16,7 @@ pub type Details {
   stretches: [Stretch],
   crossings: List<Crossing>,
   margin: Degrees,
+  short: ShortLimit?,
   pub readonly too_hard: List<Leg>,
 }
 
@@ -24,6 +25,7 @@ pub fn Details.new(
   setup: Setup,
   stretches: [Stretch],
   margin: Degrees,
+  short: ShortLimit?,
 ) -> Details {
   from stretches
 
@@ -50,14 +52,14 @@ pub fn Details.new(
 
   crossings = trip.ride(profile, setup, stretches)
   too_hard = trip.legs_beyond_strength(crossings)
-  Details { setup, stretches, crossings, margin, too_hard }
+  Details { setup, stretches, crossings, margin, short, too_hard }
 }
 
 // Returns the sections, each of which ends with a newline.
 pub fn Details.sections(self) -> List<Text> {
   claim result.has(@beyond_strength_table())
 
-  hardest = trip.hardest(@crossings)
+  hardest = trip.hardest(@crossings, @short)
   [@stretch_table(hardest), @hardest_table(hardest), @beyond_strength_table()]
 }
 
@@ -75,7 +77,14 @@ fn Details.stretch_table(self, hardest: [Size]) -> Text {
   ]
 
   for at, crossing in @crossings {
-    mark = if hardest.has(at) { " *" } else { "" }
+    mark = if is_short(crossing.length_m, @short) {
+      " (short)"
+    } else if hardest.has(at) {
+      " *"
+    } else {
+      ""
+    }
+
     rows.push(@stretch_row("{stretch_name(@stretches, at)}{mark}", :out, crossing.out))
     rows.push(@stretch_row("", :back, crossing.back))
   }
@@ -83,6 +92,15 @@ fn Details.stretch_table(self, hardest: [Size]) -> Text {
   alignments: List<unicode.Align> = [:left, :left, :right, :right, :right, :right, :right, :right]
   section("Stretch by stretch, with {@title()}", rows, alignments)
     + "  Loads and forces are in newtons. A negative force brakes. A * marks the hardest stretches.\n"
+    + @short_note()
+}
+
+fn Details.short_note(self) -> Text {
+  if @short is some(limit) and @stretches.any(stretch => is_short(stretch.length_m, limit)) {
+    "  A stretch marked (short) is {limit} m or less, and is left out of the ranking's efforts.\n"
+  } else {
+    ""
+  }
 }
 
 fn Details.stretch_row(self, name: Str, direction: Direction, going: Passage) -> List<Text> {

@@ -2,9 +2,9 @@ import ./profile { HandStrength }
 import ./route { Surface }
 import ./samples { rows_of }
 
-fn details_of(stretches: [Stretch]) -> Details {
+fn details_of(stretches: [Stretch], short: ShortLimit? = none) -> Details {
   example = samples.example_profile()
-  Details(example, setups.available(example.chair)[0], stretches, 5)
+  Details(example, setups.available(example.chair)[0], stretches, 5, short)
 }
 
 test "each danger is named beside its stretch, and a tipping chair shows no loads" {
@@ -22,11 +22,11 @@ test "a setup is labeled exactly when it misses the margin, out or back" {
   hill = [samples.stretch(slope)]
 
   // Climbing this hill leaves 10.5°, and going down it leaves more.
-  met = Details(example, setup, hill, 10.5)
+  met = Details(example, setup, hill, 10.5, none)
   expect met.title() == "axle A1, seat low"
   expect met.sections().all(text => not text.contains("tip") and not text.contains("ruled out"))
 
-  missed = Details(example, setup, hill, 10.6)
+  missed = Details(example, setup, hill, 10.6, none)
   expect missed.title() == "axle A1, seat low (ruled out)"
   expect rows_of(missed.stretch_table([]))[2..4].map(row => row.contains("10.5° may tip backward"))
     == [slope > 0.0, slope < 0.0]
@@ -54,7 +54,7 @@ fn expect_listed(kinds: [Kind]) {
   var example = samples.example_profile()
   example.rider.brake_n = weak_brake
   stretches = kinds.map(kind => samples.stretch(kind.slope_pct, surface: kind.surface))
-  followed = Details(example, setups.available(example.chair)[0], stretches, 5)
+  followed = Details(example, setups.available(example.chair)[0], stretches, 5, none)
   listed = rows_of(followed.beyond_strength_table()).map(row => {
     words = row.words().list()
     "{words[..3].join(" ")} {words[5]}"
@@ -72,4 +72,24 @@ test "the printed list has every passage that's beyond the rider, in route order
 test "a stretch that's too hard is listed each time that it's repeated" {
   (kind, between) = (each(Kind.all), each(Kind.all))
   expect_listed([kind, kind, between, kind])
+}
+
+test "a short stretch is marked in the table alone, and keeps its warnings" {
+  parts = details_of([samples.driveway(-35.0), samples.stretch(1.0)], 2).sections()
+  expect parts[0].lines()[0] == "Stretch by stretch, with axle A1, seat low (ruled out)"
+
+  rows = rows_of(parts[0])
+  expect rows[2].starts_with("1. Driveway (short) out ") and rows[2].ends_with("slips, too hard")
+  expect rows[3].ends_with("tips backward, too hard") and rows[4].starts_with("2. Rua * out ")
+  expect rows[7..]
+    == ["A stretch marked (short) is 2.0 m or less, and is left out of the ranking's efforts."]
+
+  expect rows_of(parts[1]).map(row => row.starts_with("2. Rua out ")) == [true]
+  expect rows_of(parts[2]).map(row => row.starts_with("1. Driveway ") and not row.contains("short"))
+    == [true, true]
+}
+
+test "a limit that no stretch is within leaves the details as they are" {
+  stretches = [samples.driveway(-35.0), samples.stretch(1.0)]
+  expect details_of(stretches, 1.9).sections() == details_of(stretches).sections()
 }

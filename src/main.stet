@@ -162,7 +162,7 @@ fn advise(given: Profile, weighed: Weighed?, stretches: Route, options: Options)
 
   // It has all the details of the setup that it follows, which go by the same margin.
   claim if succeeds {
-    every text in Details(me, result.shown, stretches, options.margin).sections() {
+    every text in Details(me, result.shown, stretches, options.margin, none).sections() {
       result.sections.has(text)
     }
   }
@@ -171,7 +171,7 @@ fn advise(given: Profile, weighed: Weighed?, stretches: Route, options: Options)
   found = ranking.rank(rider_profile, stretches, options.margin, none)
   shown = setup_to_follow(found, options)
   sections = overview.sections(found, rider_profile, weighed, stretches)
-    + Details(rider_profile, shown, stretches, found.margin).sections()
+    + Details(rider_profile, shown, stretches, found.margin, found.short).sections()
     + [overview.caveats(rider_profile)]
   Advice { sections, shown, exit_code: if found.recommended() is none { 1 } else { 0 } }
 }

@@ -3,7 +3,7 @@
 import ./passage { Passage, overpowers }
 import ./profile { Profile, Rider }
 import ./rig { Rig }
-import ./route { Direction, Meters, Stretch }
+import ./route { Direction, Meters, ShortLimit, Stretch, is_short }
 import ./setups { Setup }
 
 // One stretch, both ways. A trip has one of these for each stretch, in route order.
@@ -107,17 +107,26 @@ spec fn is_harder(crossings: [Crossing], at: Int, other: Int) -> Bool {
   effort > other_effort or (effort == other_effort and at < other)
 }
 
-// Returns the positions of the few stretches that take the most effort, hardest first. A tie goes
-// to the earlier stretch.
-pub fn hardest(crossings: [Crossing]) -> List<Size> {
-  claim result.size == min(crossings.size, 3)
-  claim every at in result { at < crossings.size }
-  claim every i in 1..result.size { is_harder(crossings, result[i - 1], result[i]) }
-  claim every other in 0..crossings.size {
-    result.has(other) or every at in result { is_harder(crossings, at, other) }
+// Returns the positions of the few stretches that take the most effort, hardest first, leaving out
+// the short ones. A tie goes to the earlier stretch.
+pub fn hardest(crossings: [Crossing], short: ShortLimit?) -> List<Size> {
+  claim result.size == min(crossings.count(crossing => not is_short(crossing.length_m, short)), 3)
+  claim every at in result {
+    at < crossings.size and not is_short(crossings[at].length_m, short)
   }
 
-  var positions = List.filled_by(crossings.size, at => Size(at))
+  claim every i in 1..result.size { is_harder(crossings, result[i - 1], result[i]) }
+  claim every other in 0..crossings.size {
+    is_short(crossings[other].length_m, short)
+      or result.has(other)
+      or every at in result { is_harder(crossings, at, other) }
+  }
+
+  var positions = List<Size>()
+  for at, crossing in crossings {
+    if not is_short(crossing.length_m, short) { positions.push(at) }
+  }
+
   positions.sort_by(at => -crossings[at].effort())
   prove every j in 0..positions.size {
     every i in 0..j { is_harder(crossings, positions[i], positions[j]) }
