@@ -1,4 +1,5 @@
 // wheelfit PROFILE ROUTE [--margin DEGREES] [--axle NAME --seat NAME] [--weigh-in FILE]
+//   [--short METERS]
 
 import cli
 import io
@@ -8,7 +9,7 @@ import ./overview { is_verdict }
 import ./passage { Degrees }
 import ./profile { InvalidProfile, Profile }
 import ./ranking { Ranking }
-import ./route { InvalidRoute, Route }
+import ./route { InvalidRoute, Route, ShortLimit, is_short }
 import ./scales
 import ./score { keeps_margin }
 import ./setups { Setup }
@@ -23,6 +24,9 @@ data Options {
   axle: Text?,          // with --seat, the setup to follow stretch by stretch, in place of the best
   seat: Text?,          // the seat hole that goes with --axle
   weigh_in: cli.File?,  // a JSON file with four scales' readings, to find your center of mass
+  // leave stretches up to this long (0.1 to 5) out of the ranking's figures, though they
+  // still count as too hard or slipping, and can still rule a setup out
+  short: ShortLimit?,
 } where (axle is none) == (seat is none), "--axle and --seat go together"
 
 Options is cli.Cli {
@@ -31,7 +35,8 @@ Options is cli.Cli {
   margin as "--margin DEGREES",
   axle as "--axle NAME",
   seat as "--seat NAME",
-  weigh_in as "--weigh-in FILE"
+  weigh_in as "--weigh-in FILE",
+  short as "--short METERS"
 }
 
 type Margin = Degrees where 0 < it <= 90, "must be from 0.1 to 90 degrees"
@@ -127,18 +132,24 @@ fn advise(given: Profile, weighed: Weighed?, stretches: Route, options: Options)
     result.exit_code == if has_safe_setup { 0 } else { 1 }
   }
 
-  claim if options.axle is none { succeeds }
+  spec is_all_short = every stretch in stretches { is_short(stretch.length_m, options.short) }
+  claim if is_all_short { fails Mistake(_) }
+  claim if options.axle is none and not is_all_short { succeeds }
 
   // The report opens with the verdict of a ranking that goes by the rider's own margin.
   claim if succeeds {
     result.sections.size > 0
       and is_verdict(
         result.sections[0],
-        ranking.rank(me, stretches, options.margin, none),
+        ranking.rank(me, stretches, options.margin, options.short),
         me.rider,
         weighed,
       )
-      and is_followed(result.shown, ranking.rank(me, stretches, options.margin, none), options)
+      and is_followed(
+        result.shown,
+        ranking.rank(me, stretches, options.margin, options.short),
+        options,
+      )
   }
 
   // Nothing is recommended on a guessed center of mass without a warning under it.
@@ -156,19 +167,27 @@ fn advise(given: Profile, weighed: Weighed?, stretches: Route, options: Options)
   // A weigh-in's section comes next, and doesn't depend on the setup that's followed.
   claim if succeeds and weighed is some(rider) {
     result.sections.size > 1
-      and result.sections[1]
-        == scales.section(rider, me, ranking.rank(me, stretches, options.margin, none), stretches)
+      and result.sections[1] == scales.section(
+        rider,
+        me,
+        ranking.rank(me, stretches, options.margin, options.short),
+        stretches,
+      )
   }
 
   // It has all the details of the setup that it follows, which go by the same margin.
   claim if succeeds {
-    every text in Details(me, result.shown, stretches, options.margin, none).sections() {
+    every text in Details(me, result.shown, stretches, options.margin, options.short).sections() {
       result.sections.has(text)
     }
   }
 
+  if stretches.all(stretch => is_short(stretch.length_m, options.short)) {
+    fail Mistake { message: "every stretch is short, so there's nothing to rank by" }
+  }
+
   rider_profile = weigh_in.applied(given, weighed)
-  found = ranking.rank(rider_profile, stretches, options.margin, none)
+  found = ranking.rank(rider_profile, stretches, options.margin, options.short)
   shown = setup_to_follow(found, options)
   sections = overview.sections(found, rider_profile, weighed, stretches)
     + Details(rider_profile, shown, stretches, found.margin, found.short).sections()

@@ -373,6 +373,110 @@ test "the whole report, after a weigh-in in the setup that's recommended" with s
   })
 }
 
+const short_driveway: Str = embed "reports/short_driveway.txt"
+const short_none: Str = embed "reports/short_none.txt"
+const short_weighed: Str = embed "reports/short_weighed.txt"
+const short_slips: Str = embed "reports/short_slips.txt"
+const short_reorders: Str = embed "reports/short_reorders.txt"
+
+// Puts this row in the example's route, as its third stretch.
+fn add_to_route(row: Str) {
+  write_file("route.csv", example_route.replace("Rua da Conceição", "{row}\nRua da Conceição"))
+}
+
+test "the whole report, with a driveway that's short and with one that isn't" with scenarios {
+  with_tool(() => {
+    add_to_route("Driveway,2,2,-14,cobbles")
+    expect run_command("me.json route.csv --short 2") == CommandResult { stdout: short_driveway }
+    expect run_command("me.json route.csv --short 1.9") == CommandResult { stdout: short_none }
+    expect run_command("me.json route.csv") == CommandResult { stdout: short_none }
+  })
+}
+
+test "the whole report, after a weigh-in with a short stretch that's too hard" with scenarios {
+  with_tool(() => {
+    add_to_route("Driveway,2.5,3,-15,cobbles")
+    expect run_weighed(samples.weigh_in_json, "--short 2.5 --margin 4.5")
+      == CommandResult { stdout: short_weighed }
+  })
+}
+
+test "the whole report, following a setup that slips on a short stretch" with scenarios {
+  with_tool(() => {
+    var me = samples.example_profile()
+    me.rider.push_n = strength((110, 120))
+    me.rider.brake_n = strength((110, 120))
+    me.rider.center = Center { forward_mm: 215.0, up_mm: 245.0 }
+    write_inputs(me, """
+      Wet gutter,0.5,0,-20,wet_calcada
+      Rua do Carmo,150,-15,1,asphalt
+      Doorway,5,2,1,smooth
+      Rossio,5.01,1,2,calcada
+      """)
+    expect run_command("me.json route.csv --short 5 --margin 3 --axle A2 --seat low")
+      == CommandResult { stdout: short_slips }
+  })
+}
+
+test "the whole report, where leaving out a short stretch changes the order" with scenarios {
+  with_tool(() => {
+    var me = samples.example_profile()
+    me.chair.axle_holes.truncate(3)
+    me.rider.push_n = strength((90, 100))
+    me.rider.brake_n = strength((90, 40))
+    me.rider.center = Center { forward_mm: 170.0, up_mm: 250.0 }
+    write_inputs(me, """
+      Rua Augusta,200,3,0,calcada
+      Driveway,3,4,-5,cobbles
+      Rua da Madalena,120,5,-1,asphalt
+      """)
+    expect run_command("me.json route.csv --short 3") == CommandResult { stdout: short_reorders }
+  })
+}
+
+test "a setup that misses the margin on a short stretch is never recommended" with scenarios {
+  with_tool(() => {
+    add_to_route("Ramp,1,-14,0,asphalt")
+    report = run_command("me.json route.csv --short 2 --axle A4 --seat high").stdout
+    expect report.starts_with("Recommended: axle A3, seat low\n")
+    expect report.contains("backward   3. Ramp, on the way back\n")
+    expect report.contains("Stretch by stretch, with axle A4, seat high (ruled out)\n")
+
+    add_to_route("Ramp,0.1,30,0,asphalt")
+    hopeless = run_command("me.json route.csv --short 2")
+    expect hopeless.exit_code == 1 and hopeless.stdout.starts_with("No setup is recommended")
+  })
+}
+
+test "a route with only short stretches gives no advice" with scenarios {
+  with_tool(() => {
+    expect run_on("Driveway,2,2,-14,cobbles\nDoorway,1.5,1,0,smooth\n", "--short 2")
+      == refusal("every stretch is short, so there's nothing to rank by")
+  })
+}
+
+test "--short takes 0.1 to 5 meters, with at most one decimal place" with scenarios {
+  with_tool(() => {
+    for meters in ["0.1", "5"] {
+      expect run_command("me.json route.csv --short {meters}")
+        == CommandResult { stdout: example_report }
+    }
+
+    for meters in ["0", "-1", "5.1"] {
+      expect run_command("me.json route.csv --short {meters}")
+        == refusal("--short: must be from 0.1 to 5 m (see --help)")
+    }
+
+    for meters in ["1.25", "0.05", "two", "2m", "nan"] {
+      expect run_command("me.json route.csv --short {meters}")
+        == refusal("--short has to be a number with at most 1 decimal places (see --help)")
+    }
+
+    expect run_command("--help").stdout
+      .contains("--short METERS    leave stretches up to this long")
+  })
+}
+
 // These have few values, so that setups and stretches often tie.
 type Step = Int where 0 <= it <= 3
 type Slope = Int where -30 <= it <= 30
