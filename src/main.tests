@@ -569,18 +569,40 @@ fn Sitting.weigh(self, given: Profile) -> model.WeighIn {
   model.WeighIn { setup, kg: kg.map(to_tenth), angle: @up.map(_ => to_tenth(angle)) }
 }
 
-fn expect_report_as_modeled(outing: Outing, sitting: Sitting? = none) {
+type ShortTenths = Int where 10 <= it <= 50
+type FewMeters = Int where 1 <= it <= 5
+
+// Streets of a few meters, each with the place where it joins the route, and a limit for --short.
+data Driveway { street: Street, meters: FewMeters, place: u8 }
+type Driveways = List<Driveway> where 1 <= it.size <= 3
+data Shortening { driveways: Driveways, tenths: ShortTenths }
+
+fn expect_report_as_modeled(
+  outing: Outing,
+  sitting: Sitting? = none,
+  shortening: Shortening? = none,
+) {
   me = outing.profile()
-  stretches = outing.streets.map(street => Stretch {
+  var stretches = outing.streets.map(street => Stretch {
     ..samples.stretch(F64(street.slope), F64(street.tilt), street.surface),
     length_m: 10.0 + 45.0 * F64(street.length),
   })
+
+  if shortening is some(added) {
+    for Driveway { street, meters, place } in added.driveways {
+      stretch = samples.driveway(F64(street.slope), F64(street.tilt), street.surface)
+      stretches.insert(Int(place) % (stretches.size + 1), Stretch {
+        ..stretch,
+        length_m: F64(meters),
+      })
+    }
+  }
 
   taken = sitting.map(it => it.weigh(me))
   margins = model.margins(model.weighed_profile(me, taken), stretches)
   met = margins[Int(outing.margin_of_setup) % margins.size]
   margin = max(if outing.is_margin_missed { met + 1 } else { met }, 1)
-  expected = model.expected(me, taken, stretches, margin, outing.follow)
+  expected = model.expected(me, taken, stretches, margin, outing.follow, shortening?.tenths else 0)
 
   rows =
     stretches.map(it => "{it.name},{it.length_m},{it.slope_pct},{it.tilt_pct},{it.surface.name}\n")
@@ -613,4 +635,12 @@ test "the report and the exit code are those of a plain model" (outing: Outing) 
 test "after a weigh-in, they're still those of the plain model" (outing: Outing, sitting: Sitting)
     with scenarios {
   with_tool(() => expect_report_as_modeled(outing, sitting))
+}
+
+test "with short stretches, they're still those of the plain model" (
+  outing: Outing,
+  sitting: Sitting?,
+  shortening: Shortening,
+) with scenarios {
+  with_tool(() => expect_report_as_modeled(outing, sitting, shortening))
 }

@@ -15,6 +15,7 @@ data Leg {
   place: Text,
   way: Text,
   meters: F64,
+  is_short: Bool = false,
   margin: Int,
   lean: Text,
   loads: List<Int>,
@@ -69,7 +70,7 @@ fn leg_of(me: Profile, setup: Setup, number: Int, stretch: Stretch, way: Str) ->
   }
 }
 
-fn every_trip(me: Profile, stretches: [Stretch]) -> List<Trip> {
+fn every_trip(me: Profile, stretches: [Stretch], short: Int = 0) -> List<Trip> {
   var trips = List<Trip>()
   for axle in me.chair.axle_holes {
     for seat in me.chair.seat_holes {
@@ -78,7 +79,8 @@ fn every_trip(me: Profile, stretches: [Stretch]) -> List<Trip> {
       var legs = List<Leg>()
       for at, stretch in stretches {
         for way in ["out", "back"] {
-          legs.push(leg_of(me, Setup { axle, seat }, at + 1, stretch, way))
+          leg = leg_of(me, Setup { axle, seat }, at + 1, stretch, way)
+          legs.push(Leg { ..leg, is_short: 10 * whole(leg.meters) <= short })
         }
       }
 
@@ -110,8 +112,18 @@ fn Trip.average(self) -> Int {
   )
 }
 
+// The same trip, as if the short stretches weren't on the route.
+fn Trip.judged(self) -> Trip { Trip { ..self, legs: @legs.filter(leg => not leg.is_short) } }
+
 fn Trip.priorities(self) -> List<Int> {
-  [@slipping(), @too_hard(), @peak(leg => leg.effort), @average(), -@closest().margin]
+  judged = @judged()
+  [
+    @slipping(),
+    @too_hard(),
+    judged.peak(leg => leg.effort),
+    judged.average(),
+    -judged.closest().margin,
+  ]
 }
 
 fn stretches_in_words(count: Int) -> Text {
@@ -155,11 +167,11 @@ fn ranking_lines(ranked: [Trip], ruled_out: [Trip], margin: Int) -> List<Text> {
   }
 
   for at, trip in ranked {
-    efforts = "{trip.peak(leg => leg.effort)}% {tenths(trip.average())}%"
-    hands =
-      "{tenths(trip.peak(leg => leg.left.abs()))} N {tenths(trip.peak(leg => leg.right.abs()))} N"
+    judged = trip.judged()
+    efforts = "{judged.peak(leg => leg.effort)}% {tenths(judged.average())}%"
+    hands = "{tenths(judged.peak(leg => leg.left.abs()))} N {tenths(judged.peak(leg => leg.right.abs()))} N"
     figures =
-      "{tenths(trip.closest().margin)}° {efforts} {hands} {trip.too_hard()} {trip.slipping()}"
+      "{tenths(judged.closest().margin)}° {efforts} {hands} {trip.too_hard()} {trip.slipping()}"
     lines.push("{at + 1} {trip.axle} {trip.seat} {figures}")
   }
 
@@ -198,20 +210,27 @@ fn Leg.effort_line(self) -> Text {
   "{@place} {@way} {@effort}% left {hands[0]}, right {hands[1]}"
 }
 
-fn detail_lines(trip: Trip, margin: Int) -> List<Text> {
+fn detail_lines(trip: Trip, margin: Int, short: Int) -> List<Text> {
   label = if trip.closest().margin < margin { " (ruled out)" } else { "" }
   title = "axle {trip.axle}, seat {trip.seat}{label}"
 
   var hardest = List<Leg>()
-  for leg in trip.legs.sorted_by(leg => -leg.effort) {
+  for leg in trip.judged().legs.sorted_by(leg => -leg.effort) {
     if hardest.size < 3 and hardest.all(other => other.place != leg.place) { hardest.push(leg) }
   }
 
   var lines: List<Text> = ["Stretch by stretch, with {title}"]
   for leg in trip.legs {
     mark = if hardest.any(other => other.place == leg.place) { " *" } else { "" }
-    start = if leg.way == "out" { "{leg.place}{mark} " } else { "" }
+    name = if leg.is_short { "{leg.place} (short)" } else { leg.place }
+    start = if leg.way == "out" { "{name}{mark} " } else { "" }
     lines.push(start + leg.figures(margin))
+  }
+
+  if trip.legs.any(leg => leg.is_short) {
+    lines.push(
+      "A stretch marked (short) is {tenths(short)} m or less, and is left out of the ranking's efforts."
+    )
   }
 
   lines.push("Hardest stretches")
@@ -302,7 +321,9 @@ fn Trip.scales_line(self, me: Profile, margin: Int) -> Text {
   rear = me.rider.kg + me.chair.frame.kg + me.chair.rear_wheels_kg - casters
   scales = "{tenths(nearest(10.0 * rear))} kg {tenths(nearest(10.0 * casters))} kg"
   label = if @closest().margin < margin { " ruled out" } else { "" }
-  "{@axle} {@seat} {scales} {tenths(@closest().margin)}° {@peak(leg => leg.effort)}%{label}"
+  least =
+    @legs.filter(leg => not leg.is_short or leg.margin < margin).map(leg => leg.margin).sorted()[0]
+  "{@axle} {@seat} {scales} {tenths(least)}° {@judged().peak(leg => leg.effort)}%{label}"
 }
 
 fn weigh_in_lines(
@@ -325,22 +346,25 @@ fn weigh_in_lines(
 
 pub data Expected { options: Text, lines: List<Text>, exit_code: u8 }
 
-// `margin` is in tenths of a degree, and `follow` picks a setup to ask for by name.
+// `margin` is in tenths of a degree, and `follow` picks a setup to ask for by name. `short` is in
+// tenths of a meter, and is 0 to leave that option out.
 pub fn expected(
   given: Profile,
   weigh_in: WeighIn?,
   stretches: [Stretch],
   margin: Int,
   follow: u8?,
+  short: Int,
 ) -> Expected {
   me = weighed_profile(given, weigh_in)
-  trips = every_trip(me, stretches)
+  trips = every_trip(me, stretches, short)
   ranked =
     trips.filter(trip => trip.closest().margin >= margin).sorted_by(trip => trip.priorities())
   ruled_out =
     trips.filter(trip => trip.closest().margin < margin).sorted_by(trip => -trip.closest().margin)
 
   var options = "--margin {tenths(margin)}", shown = (ranked + ruled_out)[0]
+  if short > 0 { options += " --short {tenths(short)}" }
   if follow is some(choice) {
     shown = trips[Int(choice) % trips.size]
     options += " --axle {shown.axle} --seat {shown.seat}"
@@ -357,7 +381,7 @@ pub fn expected(
     options,
     lines: opening
       + ranking_lines(ranked, ruled_out, margin)
-      + detail_lines(shown, margin)
+      + detail_lines(shown, margin, short)
       + closing_lines(me),
     exit_code: if ranked.is_empty() { 1 } else { 0 },
   }
