@@ -188,6 +188,11 @@ fn advise(given: Profile, weighed: Weighed?, stretches: Route, options: Options)
 
   rider_profile = weigh_in.applied(given, weighed)
   found = ranking.rank(rider_profile, stretches, options.margin, options.short)
+  prove if found.ranked.size > 0 { has_safe_setup } by {
+    prove setups.available(me.chair).any(setup => identical(setup, found.ranked[0].setup))
+  }
+
+  prove if found.ranked.size == 0 { not has_safe_setup }
   shown = setup_to_follow(found, options)
   sections = overview.sections(found, rider_profile, weighed, stretches)
     + Details(rider_profile, shown, stretches, found.margin, found.short).sections()

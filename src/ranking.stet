@@ -108,6 +108,13 @@ pub fn rank(profile: Profile, stretches: Route, margin: Degrees, short: ShortLim
   }
 
   scores = setups.available(profile.chair).map(setup => Score(profile, setup, stretches, short))
+  prove scores.filter(scored => scored.margin() >= margin).size
+      + scores.filter(scored => scored.margin() < margin).size
+    == scores.size
+  prove every scored in scores {
+    identical(scored, Score(profile, scored.setup, stretches, short))
+  }
+
   Ranking {
     margin,
     short,

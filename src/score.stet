@@ -66,8 +66,13 @@ pub fn Score.new(profile: Profile, setup: Setup, stretches: Route, short: ShortL
       or is_too_hard(rig, profile.rider, stretch, :back)
   })
 
-  spec others = stretches.filter(stretch => not is_short(stretch.length_m, short))
-  claim result.peak_effort == peak_effort(trip.ride(profile, setup, others))
+  claim result.closest_call == closest_call(trip.ride(profile, setup, stretches))
+
+  spec others = trip.without_short(trip.ride(profile, setup, stretches), short)
+  claim result.ranking_margin == closest_call(others).tipping.margin
+  claim result.peak_effort == peak_effort(others)
+  claim result.average_effort == average_effort(others)
+  claim result.peak_hands == peak_hands(others)
 
   // The closest call names a stretch and a direction where the margin really is that small.
   spec call = result.closest_call
@@ -77,7 +82,7 @@ pub fn Score.new(profile: Profile, setup: Setup, stretches: Route, short: ShortL
       balance.solve(rig, stretches[call.at].ground(call.direction)).margins,
     )
 
-  var crossings = trip.ride(profile, setup, stretches)
+  crossings = trip.ride(profile, setup, stretches)
   prove crossings.count(crossing => crossing.out.effort > 100 or crossing.back.effort > 100)
     == stretches.count(stretch => {
       is_too_hard(rig, profile.rider, stretch, :out)
@@ -88,16 +93,50 @@ pub fn Score.new(profile: Profile, setup: Setup, stretches: Route, short: ShortL
   slipping_stretches = crossings.count(crossing => crossing.slips())
   stretches_beyond_strength = trip.beyond_strength(crossings).size
 
-  crossings.retain(crossing => not is_short(crossing.length_m, short))
+  judged = trip.without_short(crossings, short)
   Score {
     setup,
     closest_call: closest,
     slipping_stretches,
     stretches_beyond_strength,
-    ranking_margin: closest_call(crossings).tipping.margin,
-    peak_effort: peak_effort(crossings),
-    average_effort: average_effort(crossings),
-    peak_hands: peak_hands(crossings),
+    ranking_margin: closest_call(judged).tipping.margin,
+    peak_effort: peak_effort(judged),
+    average_effort: average_effort(judged),
+    peak_hands: peak_hands(judged),
+  }
+}
+
+// A setup's figures are those of a route without the short stretches, so those never change them.
+pub proof fn short_stretches_are_left_out(
+  profile: Profile,
+  setup: Setup,
+  stretches: Route,
+  others: Route,
+  short: ShortLimit?,
+) {
+  require stretches.any(stretch => not is_short(stretch.length_m, short))
+  require identical(others, stretches.filter(stretch => not is_short(stretch.length_m, short)))
+
+  claim if Score(profile, setup, stretches, short) returns scored
+      and Score(profile, setup, others, none) returns plain {
+    scored.peak_effort == plain.peak_effort
+      and scored.average_effort == plain.average_effort
+      and scored.peak_hands == plain.peak_hands
+      and scored.ranking_margin == plain.margin()
+  }
+
+  if trip.ride(profile, setup, stretches) returns whole
+      and trip.ride(profile, setup, others) returns rest {
+    rig = Rig(profile, setup)
+    trip.others_line_up(whole, rig, profile.rider, stretches, short)
+    trip.only_one_trip(
+      whole.filter(crossing => not is_short(crossing.length_m, short)),
+      rest,
+      rig,
+      profile.rider,
+      others,
+    )
+    filter_all(rest, crossing => not is_short(crossing.length_m, none))
   }
 }
 

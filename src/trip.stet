@@ -39,6 +39,7 @@ pub spec fn is_too_hard(rig: Rig, rider: Rider, stretch: Stretch, direction: Dir
 
 pub fn ride(profile: Profile, setup: Setup, stretches: [Stretch]) -> List<Crossing> {
   claim result.size == stretches.size
+  claim every at, stretch in stretches { identical(result[at].length_m, stretch.length_m) }
   claim every at, stretch in stretches {
     result[at].out == Passage(Rig(profile, setup), profile.rider, stretch.ground(:out))
       and result[at].back == Passage(Rig(profile, setup), profile.rider, stretch.ground(:back))
@@ -56,6 +57,64 @@ pub fn ride(profile: Profile, setup: Setup, stretches: [Stretch]) -> List<Crossi
     out: Passage(loaded, profile.rider, stretch.ground(:out)),
     back: Passage(loaded, profile.rider, stretch.ground(:back)),
   })
+}
+
+pub fn without_short(take crossings: List<Crossing>, short: ShortLimit?) -> List<Crossing> {
+  claim identical(
+    result,
+    (old crossings).filter(crossing => not is_short(crossing.length_m, short)),
+  )
+
+  crossings.retain(crossing => not is_short(crossing.length_m, short))
+  crossings
+}
+
+pub spec fn is_crossing_of(crossing: Crossing, rig: Rig, rider: Rider, stretch: Stretch) -> Bool {
+  opaque
+  identical(crossing.length_m, stretch.length_m)
+    and crossing.out == Passage(rig, rider, stretch.ground(:out))
+    and crossing.back == Passage(rig, rider, stretch.ground(:back))
+}
+
+pub proof fn only_one_trip(
+  one: [Crossing],
+  other: [Crossing],
+  rig: Rig,
+  rider: Rider,
+  stretches: [Stretch],
+) {
+  require one.size == stretches.size and other.size == stretches.size
+  require every at, stretch in stretches { is_crossing_of(one[at], rig, rider, stretch) }
+  require every at, stretch in stretches { is_crossing_of(other[at], rig, rider, stretch) }
+
+  claim identical(one, other)
+
+  prove every at in 0..stretches.size { identical(one[at], other[at]) } by {
+    prove is_crossing_of(one[at], rig, rider, stretches[at])
+      and is_crossing_of(other[at], rig, rider, stretches[at])
+  }
+}
+
+// Leaving the short stretches out of a trip gives the trip of a route without them.
+pub proof fn others_line_up(
+  crossings: [Crossing],
+  rig: Rig,
+  rider: Rider,
+  stretches: [Stretch],
+  short: ShortLimit?,
+) {
+  require crossings.size == stretches.size
+  require every at, stretch in stretches { is_crossing_of(crossings[at], rig, rider, stretch) }
+
+  spec kept = crossings.filter(crossing => not is_short(crossing.length_m, short))
+  spec others = stretches.filter(stretch => not is_short(stretch.length_m, short))
+  claim kept.size == others.size
+    and every at, stretch in others { is_crossing_of(kept[at], rig, rider, stretch) }
+
+  if stretches.size > 0 {
+    others_line_up(crossings[1..], rig, rider, stretches[1..], short)
+    prove identical(crossings[0].length_m, stretches[0].length_m)
+  }
 }
 
 // Returns the position of every stretch that's beyond the rider's strength, in route order.
@@ -124,6 +183,18 @@ pub fn hardest(crossings: [Crossing], short: ShortLimit?) -> List<Size> {
 
   var positions = List<Size>()
   for at, crossing in crossings {
+    invariant every earlier in positions {
+      earlier < at and not is_short(crossings[earlier].length_m, short)
+    }
+
+    invariant every j in 0..positions.size {
+      every i in 0..j { positions[i] < positions[j] }
+    }
+
+    invariant every earlier in 0..at {
+      is_short(crossings[earlier].length_m, short) or positions.has(earlier)
+    }
+
     if not is_short(crossing.length_m, short) { positions.push(at) }
   }
 
