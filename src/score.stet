@@ -83,6 +83,12 @@ pub fn Score.new(profile: Profile, setup: Setup, stretches: Route, short: ShortL
     )
 
   crossings = trip.ride(profile, setup, stretches)
+  prove crossings.map(crossing => crossing.out.effort > 100 or crossing.back.effort > 100)
+    == stretches.map(stretch => {
+      is_too_hard(rig, profile.rider, stretch, :out)
+        or is_too_hard(rig, profile.rider, stretch, :back)
+    })
+
   prove crossings.count(crossing => crossing.out.effort > 100 or crossing.back.effort > 100)
     == stretches.count(stretch => {
       is_too_hard(rig, profile.rider, stretch, :out)
