@@ -88,11 +88,6 @@ pub proof fn only_one_trip(
   require every at, stretch in stretches { is_crossing_of(other[at], rig, rider, stretch) }
 
   claim identical(one, other)
-
-  prove every at in 0..stretches.size { identical(one[at], other[at]) } by {
-    prove is_crossing_of(one[at], rig, rider, stretches[at])
-      and is_crossing_of(other[at], rig, rider, stretches[at])
-  }
 }
 
 // Leaving the short stretches out of a trip gives the trip of a route without them.
