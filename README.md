@@ -14,12 +14,14 @@ too close to tipping, and ranks the rest.
     tmp/main examples/profile.json examples/route.csv --margin 8
     tmp/main examples/profile.json examples/route.csv --axle A1 --seat high
     tmp/main examples/profile.json examples/route.csv --weigh-in examples/weigh-in.json
+    tmp/main examples/profile.json examples/route.csv --short 2
 
 The first run prints [examples/report.txt](examples/report.txt). After the ranking, the report follows
 the recommended setup stretch by stretch, marks the three hardest stretches, and lists all that are
 beyond your strength. `--axle` and `--seat` follow another setup, such as the one you have now.
 `--margin` sets how many degrees from tipping the chair must stay, which is otherwise 5.
-`--weigh-in` finds your center of mass from [a weigh-in](#a-weigh-in).
+`--weigh-in` finds your center of mass from [a weigh-in](#a-weigh-in). `--short` keeps
+[short stretches](#short-stretches), such as a driveway, from setting your efforts.
 
 It exits with 0 if a setup is recommended, 1 if none keeps the margin, 2 for a mistake in the input,
 and 3 if the report couldn't be written. If a pipe's reader stops early, as `head` does, it may be 141.
@@ -131,6 +133,26 @@ wheel meets the ground.
 | `cobbles` | 0.55 | 9 mm | 5 mm |
 | `gravel` | 0.4 | 15 mm | 8 mm |
 
+## Short stretches
+
+A driveway that you clear with one push can set every setup's peak effort, and hide the climbs that
+tire you. With `--short METERS`, from 0.1 to 5 with at most one decimal place, a stretch of that
+length or less is short. It works with all the other options.
+
+Short stretches are left out of the ranking's least margin, efforts and peak forces, and so of the
+order and the recommendation that go by those. They're also left out of a weigh-in's rows, and of the
+hardest stretches, even if that leaves fewer than three. The average effort is over the other
+stretches' length. Each keeps its number and its two rows in the stretch-by-stretch table, marked
+`(short)`. A route with only short stretches is refused.
+
+A short stretch still counts in Too hard and Slips, with the same effect on the order and the
+warnings, and is still listed if it's beyond your strength.
+
+**A short stretch can still tip you, so a setup that misses your margin on one is still ruled out.**
+A setup that's ruled out shows its least margin on the whole route, in a weigh-in's row too. One
+that's ranked keeps your margin everywhere, but may have less on a short stretch than the ranking
+shows. The stretch-by-stretch table has that figure.
+
 ## Reading the report
 
 - **Margin** is how many more degrees the chair could lean before it tips, whether backward, forward
@@ -159,10 +181,13 @@ Proved, for every input that gets an answer:
 - Every setup that's ranked or ruled out uses holes from your profile that fit together, and no such
   pair of holes is overlooked.
 - A setup is ranked exactly when its calculated margin is at least yours on every stretch, out and
-  back, for all four ways of tipping.
+  back, for all four ways of tipping. That includes short stretches.
 - An effort is the least whole percentage of your strength that covers both calculated hand forces.
 - The ranking is in the order that's given above. The nearest miss comes first among those that are
   ruled out. In both, setups that tie stay in the order they were tried.
+- A setup's peak and average effort, peak hand forces and the margin that it's ranked by are those
+  that it would have on your route without the short stretches. Its counts of what slips and what's
+  too hard are for every stretch. A route with only short stretches gets no advice.
 - The report's first line recommends the first setup in that ranking, or says that there is none. A
   warning follows exactly when that setup slips or is too hard on some stretch, out or back, with
   the number of such stretches. The warning about a typical adult's center of mass comes last,
@@ -198,7 +223,10 @@ Only tested:
   over a thousand cases, and by checking each margin against the wheels' geometry. The surfaces'
   figures are only compared with the table above.
 - That rounding never flatters a margin, a hand force, the grip that's used or the average effort.
-- The average effort and the peak hand forces, and that setups are tried in the profile's order.
+- How the average effort and the peak hand forces are worked out, and that setups are tried in the
+  profile's order.
+- That a stretch of exactly your `--short` length is short, and that a longer one isn't.
+- The `(short)` mark and its line, and that the whole report is unchanged when no stretch is short.
 - How names and numbers are written, how rows are laid out as tables, and what's printed in the other
   tables: the ranking, the setups that are ruled out, each stretch with its warnings, and the hardest
   stretches. So are the report's closing lines. Whole reports are compared with a plain model's, on

@@ -25,6 +25,14 @@ grep -q '^Beyond your strength with axle A1, seat high, in route order$' out
 expect_exit 0 profile.json route.csv --weigh-in weigh-in.json
 diff "$examples/weighed-report.txt" out
 
+expect_exit 0 profile.json route.csv --short 2
+diff "$examples/report.txt" out
+
+{ cat route.csv; echo Driveway,2,2,-14,cobbles; } > driveway.csv
+expect_exit 0 profile.json driveway.csv --short 2
+grep -q '^  8\. Driveway (short) ' out
+grep -q '^  1  A4  *high  *6.5°  *91%  *29.2% ' out
+
 expect_exit 1 profile.json route.csv --margin 20
 expect_exit 2 profile.json missing.csv
 [ ! -s out ]

@@ -1,7 +1,7 @@
 #!/bin/sh
 # Runs 200 setups over 20,000 stretches, which is far more than any real chair or route has, and
 # checks that every stretch that's too hard is still listed, in route order, with or without a
-# weigh-in.
+# weigh-in, and even if it's short.
 set -eu
 
 holes() {
@@ -23,10 +23,11 @@ cat > profile.json <<END
 }
 END
 
-# Every seventh stretch is a descent that's too hard to climb on the way back.
+# Every seventh stretch is a descent that's too hard to climb on the way back, and every second
+# stretch is 2 m long.
 awk 'BEGIN {
   print "name,length_m,slope_pct,tilt_pct,surface"
-  for (n = 1; n <= 20000; n++) print "street,10," (n % 7 ? n % 3 : -12) "," (n % 5 - 2) ",asphalt"
+  for (n = 1; n <= 20000; n++) print "street," (n % 2 ? 10 : 2) "," (n % 7 ? n % 3 : -12) "," (n % 5 - 2) ",asphalt"
 }' > route.csv
 
 cat > weigh-in.json <<END
@@ -45,3 +46,5 @@ check_listing() {
 check_listing
 check_listing --weigh-in weigh-in.json
 grep -q '^  Weighed  *h8  *h8  *48.3 kg  *28.3 kg ' out
+check_listing --short 2
+[ "$(grep -c '^  [0-9]*\. street (short) ' out)" = 10000 ]
