@@ -448,6 +448,15 @@ test "a setup that misses the margin on a short stretch is never recommended" wi
   })
 }
 
+test "a short stretch that keeps the margin leaves the ranking as it is" with scenarios {
+  with_tool(() => {
+    // The ramp has every setup's least margin, and isn't too hard.
+    with_ramp = run_on("Ramp,1,8,0,concrete\nRua,100,1,0,asphalt", "--short 1 --margin 1").stdout
+    without = run_on("Rua,100,1,0,asphalt", "--margin 1").stdout
+    expect with_ramp.cut_text("Stretch by").0 == without.cut_text("Stretch by").0
+  })
+}
+
 test "a route with only short stretches gives no advice" with scenarios {
   with_tool(() => {
     expect run_on("Driveway,2,2,-14,cobbles\nDoorway,1.5,1,0,smooth\n", "--short 2")
