@@ -173,67 +173,80 @@ bag.
 
 ## What's proved, and what's tested
 
-The proofs about setups start from the profile and the route as they were parsed, and take the
-physics as given. So "calculated" means what src/rig.stet and src/balance.stet work out, rounded by
-Stet's library.
+The proofs cover what wheelfit does with the margins, forces and grip that it calculates. **The
+calculation itself is only tested,** including where it puts you and your bags. So is reading your
+numbers from your files.
 
-Proved, for every input that gets an answer:
+### Proved, for every input that gets an answer
+
+Setups:
 - Every setup that's ranked or ruled out uses holes from your profile that fit together, and no such
   pair of holes is overlooked.
-- A setup is ranked exactly when its calculated margin is at least yours on every stretch, out and
-  back, for all four ways of tipping. That includes short stretches.
-- An effort is the least whole percentage of your strength that covers both calculated hand forces.
-- The ranking is in the order that's given above. The nearest miss comes first among those that are
-  ruled out. In both, setups that tie stay in the order they were tried.
-- A setup's peak and average effort, peak hand forces and the margin that it's ranked by are those
-  that it would have on your route without the short stretches. Its counts of what slips and what's
-  too hard are for every stretch. A route with only short stretches gets no advice.
-- The report's first line recommends the first setup in that ranking, or says that there is none. A
-  warning follows exactly when that setup slips or is too hard on some stretch, out or back, with
-  the number of such stretches. The warning about a typical adult's center of mass comes last,
-  exactly when a setup is recommended and you give neither a center nor a weigh-in. The one about a
-  typical height comes last, exactly when a setup is recommended after a weigh-in that has no angle,
-  and your profile gives no center.
+- A setup is ranked exactly when it keeps your margin on every stretch, even a short one, out and
+  back, for all four ways of tipping.
+- A stretch's effort is the least whole percentage of your strength that's enough for both hands.
+- The ranking is in the order that's given above. Setups that are ruled out are in order of margin,
+  with the nearest miss first. Setups that tie stay in the order they were tried.
+- Short stretches never change a setup's peak effort, average effort or peak hand forces, or its
+  least margin in the ranking. Too hard and Slips count every stretch.
+- A route with only short stretches gets no advice.
+
+The report:
+- Its first line recommends the best setup in the ranking, or says that there is none.
+- A recommendation has a warning exactly when the setup slips or is too hard somewhere, with the
+  number of such stretches.
+- It also has a warning, which comes last, exactly when it rests on a typical adult's center of mass,
+  or on a typical height after a weigh-in.
 - The report follows the setup that you asked for, or else the recommended one, or else the nearest
-  miss. Its list of what's beyond your strength has a row for each stretch and direction where a
-  calculated hand force, pushing or braking, is more than you gave for that hand. It has no other
-  rows, and is in route order. Its heading says "(ruled out)" exactly when the setup misses your margin.
+  miss.
+- The list of what's beyond your strength has each stretch and direction where a hand must push or
+  brake harder than you said it can. It has no others, and is in route order. Its heading says
+  "(ruled out)" exactly when the setup misses your margin.
 - Once the report is printed, the exit code is 0 if any setup keeps your margin, and 1 if none does.
   If a file is refused, it's 2, and no report is printed.
-- A profile that's accepted has none of the contradictions that NOTES.md lists, such as two holes of
-  a kind with one name.
-- In a route that's accepted, no cell spans lines. It has at least as many stretches as there are
-  rows below the header that aren't blank. Rows and cells are as Stet's CSV library defines them.
-- A weigh-in that's accepted names a setup that your chair has. The rider that's worked out, with the
-  chair, weighs what the scales total, to a milligram. Their moments match the caster total, the
-  side-to-side balance and the angle's tangent, to a gram times a millimeter. Without an angle, the
-  height is your profile's or else the typical one. What's worked out is within the plausible ranges,
-  and the rounded weight is within 2.0 kg of your profile's.
-- After a weigh-in, all that's said above of setups and the report is for your profile with that
-  weight and center, and with nothing else changed. The weigh-in's section comes second. It marks the
-  weighed setup as ruled out exactly when that misses your margin, and has a row that names the
-  recommended setup exactly when there is one.
 
-Checked on every run: each number is within its range, as it's read. The program also stops, before
-it prints anything, if a figure that it has to round isn't finite. That this never happens is only
-tested, at the ends of the ranges.
+Your files:
+- A profile is refused if it has two holes of a kind with one name, a seat hole that lists an axle
+  hole you don't have, an axle less than 100 mm behind the casters, a handrim larger than its wheel,
+  or a bag below the floor.
+- A route is refused if a cell spans lines. Otherwise, it has at least as many stretches as it has
+  rows below the header that aren't blank.
+- A weigh-in is refused if your chair has no such setup, if what's worked out is implausible, or if
+  the weight is more than 2.0 kg from your profile's.
 
-Only tested:
+A weigh-in:
+- The rider that's worked out, seated as weighed, would give your scales' total, caster total,
+  side-to-side balance and angle, far more closely than a scale or a level can show. Without an
+  angle, the height is your profile's or else the typical one.
+- All that's said above of setups and the report then holds for that weight and center. Nothing else
+  in your profile changes.
+- The weigh-in's section comes second. It marks the weighed setup as ruled out exactly when that
+  misses your margin, and names the recommended setup exactly when there is one.
+
+### Checked on every run
+
+Each number is checked against its range as it's read. The program also stops, before it prints
+anything, if a figure that it has to round isn't finite. That this never happens is only tested, at
+the ends of the ranges.
+
+### Only tested
+
 - The physics, against cases worked out by hand, by checking that all forces and moments cancel in
   over a thousand cases, and by checking each margin against the wheels' geometry. The surfaces'
   figures are only compared with the table above.
 - That rounding never flatters a margin, a hand force, the grip that's used or the average effort.
 - How the average effort and the peak hand forces are worked out, and that setups are tried in the
   profile's order.
-- That a stretch of exactly your `--short` length is short, and that a longer one isn't.
-- The `(short)` mark and its line, and that the whole report is unchanged when no stretch is short.
-- How names and numbers are written, how rows are laid out as tables, and what's printed in the other
-  tables: the ranking, the setups that are ruled out, each stretch with its warnings, and the hardest
-  stretches. So are the report's closing lines. Whole reports are compared with a plain model's, on
-  generated chairs and routes. That model shares the program's physics.
-- A weigh-in's angle being turned into its tangent, how its figures are rounded and printed, and the
-  scales, margins and efforts in its section. The rider that's worked out is also put back in the
-  calculated chair, to see that it gives the readings, and the plain model finds the rider by search.
-- The rest of parsing the files and the command line, such as guessing the route's separator
-  and giving each stretch its own row's values. So are the messages about mistakes, their lines, and
-  that a route or a weigh-in without mistakes is accepted.
+- Which stretches count as short, the `(short)` mark and its line, and that the whole report is
+  unchanged when no stretch is short.
+- The rest of what's printed: how names, numbers and tables are written, the figures in every table,
+  the closing lines, and which rows are in the ranking, the ruled-out setups, the stretch-by-stretch
+  table and the hardest stretches. Whole reports are compared with a plain model's, on generated
+  chairs and routes. That model shares the program's physics.
+- How a weigh-in's angle is turned from degrees into a slope, and how its figures are rounded. The
+  rider that's worked out is also put back in the calculated chair, to see that it gives the
+  readings, and the plain model finds the rider by search.
+- The rest of reading the files and the command line, such as guessing the route's separator, giving
+  each stretch its own row's values, and refusing a misspelled field, so that `"bag"` can't hide
+  your bags.
+- The messages about mistakes, and that files and options without mistakes are accepted.
