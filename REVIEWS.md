@@ -1,5 +1,63 @@
 # Reviews
 
+## 2027-01-09, a second look after `--short`: one small bug
+
+What was tried, on the built program, where the review below didn't look:
+- 600 random cases, each changed in eight ways with a known effect: the route reversed, doubled or
+  given another stretch, left and right mirrored, the frame's mark moved, bags split in two, holes
+  shuffled, and a wider margin. Every ranking changed just as it should, or not at all.
+- 4,000 weigh-ins against exact fractions, including halves in the rounding and the 2.0 kg check.
+  Every refusal, center and scale total agreed.
+- What spreadsheets and maps save: thousands marks, `16%`, `1:6`, `#DIV/0!`, ragged rows, 2 MB cells,
+  200,000 columns, a million blank rows, and other separators inside headings. The last found the bug.
+- Nulls, wrong types and odd numbers in the JSON files. Options that come first, repeat or are empty,
+  and odd file names.
+- A route replaced during 300 runs. Output to a terminal, a slow nonblocking pipe, a closed stream and
+  a file that fills up, and a signal halfway. No partial report exited with 0.
+
+### Bug: a correct route is refused because of the heading of a column that isn't used
+Run `tmp/main examples/profile.json route.csv`, with this route:
+
+    name;length_m;slope_pct;tilt_pct;surface;notes (holes, curbs, cars, works, cafes, steps, poles)
+    Rua da Prata;220;1,5;2;calcada;
+    Largo da Sé;35;6,5;-6;cobbles;
+
+**The right answer** is the report that recommends A5 high, which it prints if that heading is just
+`notes`. README.md says that semicolons and decimal commas work, and NOTES.md that unused columns are
+ignored.
+
+**What it did:** exit 2, no report, and a message that denies a column that's there:
+
+    wheelfit: route.csv: name: there's no column with this name (no field matches 'name;length_m;slope_pct;tilt_pct;surface' or ' curbs' or ' cars' or some more), on line 1
+
+With the heading in quotes, which README.md says lets a cell hold separators, it's refused too, as
+"an unquoted cell contains a quote, on line 1". This route, with commas, is refused like the first:
+
+    name,length_m,slope_pct,tilt_pct,surface,notes (holes; curbs; cars; works; cafes; steps)
+    Rua da Prata,220,1.5,2,calcada,holes; cars
+    Largo da Sé,35,6.5,-6,cobbles,curbs; steps
+
+It's rare, and gave no wrong advice. Each route is accepted with one item fewer in that heading, and
+so is the first with `6` in place of `6,5`.
+
+### For the owner to decide
+Both are gaps that README.md or NOTES.md names. The list in the review below is still open too.
+
+1. **A setup that would tip on a level floor without the bags is recommended with no warning.** Give
+   the example profile only a 25 kg load on the lap (400 mm forward, 100 mm up), and the route
+   `Flat,100,1,0,asphalt`. Weigh in at A1 high, with rear 30.8 and 30.8, casters 7.3 and 7.2, and 14.0°.
+   That's a rider who's centered far back, at 56 mm. A5 high is recommended at 6.0°, and has -1.0° once
+   the load is put down. The only signs are `-0.4 kg` under Caster scales, which just README.md
+   explains, and the closing line that every report has. Should a negative caster total get a warning?
+2. **The lists can point away from a descent where the tires can't hold.** On
+   `Wet,40,-15,0,wet_calcada`, A3 low is recommended, and slips while braking on the way out. The
+   warning says "its tires slip on 1 stretch". The hardest stretches and those beyond strength name
+   only the climb back, and the descent shows only in its row of the table. Should the warning say
+   where it slips, and that it's downhill?
+
+Harmless: when an option is given twice, the last one wins. An unused column may be named `Slope_pct`
+beside `slope_pct`.
+
 ## 2027-01-09, after `--short`: no bug found
 
 What was tried, on the built program:
