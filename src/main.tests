@@ -486,6 +486,59 @@ test "--short takes 0.1 to 5 meters, with at most one decimal place" with scenar
   })
 }
 
+// The example rider, whose only bag is on their lap.
+fn with_lap_load(kg: F64) -> Profile {
+  Profile { ..samples.example_profile(), bags: [Bag { kg, forward_mm: 400.0, up_mm: 100.0 }] }
+}
+
+fn bags_warning(margin: Str) -> Text {
+  "  Warning: without your bags, its least margin is {margin}°, and it may tip."
+}
+
+test "a setup that only the shopping holds down is warned of, whichever is followed"
+    with scenarios {
+  with_tool(() => {
+    write_inputs(with_lap_load(25.0), "Flat,100,1,0,asphalt\n")
+    source = weigh_in_json("A1", "30.8 30.8 7.3 7.2", "14.0")
+    ran = run_weighed(source, each("", "--axle A1 --seat low"))
+    expect ran.stdout.starts_with("Recommended: axle A5, seat high\n{bags_warning("-1.0")}\n\n")
+    expect ran.exit_code == 0
+  })
+}
+
+const gutter_and_ramp = """
+  Rua da Prata,220,1.5,2,calcada
+  Gutter,0.5,0,-22,wet_calcada
+  Ramp,1.5,-16,0,concrete
+  Largo,40,3,1,asphalt
+  """
+
+test "the warning about bags counts a short stretch, and has its place among the others"
+    with scenarios {
+  with_tool(() => {
+    write_inputs(with_lap_load(15.0), gutter_and_ramp)
+    report = run_command("me.json route.csv --short 2").stdout
+    expect report.cut_text("\n\n").0 == """
+      Recommended: axle A4, seat high
+        Warning: it's beyond your strength on 2 stretches.
+        Warning: its tires slip on 1 stretch.
+      {bags_warning("3.7")}
+      {center_warning}
+      """
+  })
+}
+
+test "without the bags, missing the margin by a tenth is warned of, and meeting it isn't"
+    with scenarios {
+  with_tool(() => {
+    // Without the bag, axle A5 has 7.3° on the way back.
+    write_inputs(with_lap_load(15.0), "Rua,100,-6,0,asphalt\n")
+    (margin, warning) = each(("7.3", ""), ("7.4", "{bags_warning("7.3")}\n"))
+    report = run_command("me.json route.csv --margin {margin}").stdout
+    expect report.starts_with("Recommended: axle A5, seat high\n{warning}{center_warning}\n\n")
+  })
+}
+
 // These have few values, so that setups and stretches often tie.
 type Step = Int where 0 <= it <= 3
 type Slope = Int where -30 <= it <= 30
