@@ -152,6 +152,13 @@ fn advise(given: Profile, weighed: Weighed?, stretches: Route, options: Options)
       )
   }
 
+  // Nothing is recommended that needs the bags to keep the margin, without a warning under it.
+  claim if succeeds
+      and ranking.rank(me, stretches, options.margin, options.short).ranked.first() is some(best)
+      and not keeps_margin(Profile { ..me, bags: [] }, best.setup, stretches, options.margin) {
+    result.sections[0].contains("  Warning: without your bags, its least margin is ")
+  }
+
   // Nothing is recommended on a guessed center of mass without a warning under it.
   claim if succeeds and result.exit_code == 0 and given.rider.center is none and weighed is none {
     result.sections[0].ends_with("center of mass. If yours is further back, it may tip.\n")

@@ -558,6 +558,7 @@ data Outing {
   brake: (Force, Force)?,
   center: Step?,
   bag: (Step, Step),
+  lap_load: Step,
   streets: Streets,
   margin_of_setup: u8,     // The margin is what this setup has,
   is_margin_missed: Bool,  // or a tenth more.
@@ -597,6 +598,7 @@ fn Outing.profile(self) -> Profile {
       up_mm: 220.0,
       left_mm: 150.0 * F64(@bag.1) - 150.0,
     },
+    Bag { kg: 8.0 * F64(@lap_load), forward_mm: 400.0, up_mm: 100.0 },
   ]
   me
 }

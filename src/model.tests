@@ -130,7 +130,13 @@ fn stretches_in_words(count: Int) -> Text {
   if count == 1 { "1 stretch" } else { "{count} stretches" }
 }
 
-fn verdict_lines(me: Profile, ranked: [Trip], margin: Int, is_height_typical: Bool) -> List<Text> {
+fn verdict_lines(
+  me: Profile,
+  stretches: [Stretch],
+  ranked: [Trip],
+  margin: Int,
+  is_height_typical: Bool,
+) -> List<Text> {
   var lines = List<Text>()
   if ranked.first() is some(best) {
     lines.push("Recommended: axle {best.axle}, seat {best.seat}")
@@ -140,6 +146,16 @@ fn verdict_lines(me: Profile, ranked: [Trip], margin: Int, is_height_typical: Bo
 
     if best.slipping() > 0 {
       lines.push("Warning: its tires slip on {stretches_in_words(best.slipping())}.")
+    }
+
+    unloaded = every_trip(Profile { ..me, bags: [] }, stretches)
+        .first_where(trip => trip.setup == best.setup)
+      else panic("bags don't change the holes")
+    least = unloaded.closest().margin
+    if least < margin {
+      lines.push(
+        "Warning: without your bags, its least margin is {tenths(least)}°, and it may tip."
+      )
     }
 
     if me.rider.center is none {
@@ -371,7 +387,7 @@ pub fn expected(
   }
 
   is_height_typical = weigh_in is some(taken) and taken.angle is none and given.rider.center is none
-  var opening = verdict_lines(me, ranked, margin, is_height_typical)
+  var opening = verdict_lines(me, stretches, ranked, margin, is_height_typical)
   if weigh_in is some(taken) {
     weighed = trips.first_where(trip => trip.setup == taken.setup) else panic("it's the chair's")
     opening += weigh_in_lines(me, weighed, ranked, margin, is_height_typical)
