@@ -24,7 +24,9 @@
     caster totals, side-to-side balance and angle.
 11. After a weigh-in, every margin, force and rank is for the weighed me.
 12. A short stretch never changes a setup's peak or average effort.
-13. Without `--short`, or when no stretch is short, my report is exactly as it was before that option.
+13. When no stretch is short, my report is exactly what it is without `--short`.
+14. I'm never recommended a setup that misses my margin without my bags, unless a warning under it
+    says so.
 
 ## Other rules
 - "Either direction" is out and back, for all four ways of tipping. The default margin is 5 degrees.
@@ -32,6 +34,8 @@
   doesn't rule the setup out.
 - The margin is for rolling straight, with the bags as listed. Every report says that turning on a
   tilt, or changing the bags, can cost several degrees of it.
+- The warning about bags follows the strength and slip warnings. It's for the recommended setup, even
+  with `--axle` and `--seat`, and its figure is rounded down and compared like any margin.
 - The center of mass is optional. With neither a center nor a weigh-in, a recommendation's last
   warning says that it rests on a typical adult's, even with `--axle` and `--seat`. After a weigh-in
   with neither an angle nor a center, it says that of the height alone. There's no such warning if

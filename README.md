@@ -167,9 +167,16 @@ ways. The margin has to cover what that leaves out, such as hard pushes and bump
 of curbs, anti-tip wheels or how well you can reach the rims. The surfaces' grip and rolling
 resistance are rough figures, and nothing here has been compared with a real chair.
 
-Turning round on a tilt, or putting down a bag from your lap, can cost several degrees, as every
-report says. To check those, add a stretch whose slope is that tilt, and run it again without the
-bag.
+The ranking and the exit code go by your bags as listed. A load on your lap can be all that holds the
+chair down, so if the recommended setup would miss your margin with no bags at all, a warning under it
+gives its least margin without them, on the whole route, out and back:
+
+    Warning: without your bags, its least margin is -1.0°, and it may tip.
+
+**Putting down only some of your bags isn't checked,** and can be worse, as when you keep the one on
+your backrest. That, or turning round on a tilt, can cost several degrees, as every report says. To
+check those, run it again with only the bags that you'd keep, and add a stretch whose slope is that
+tilt.
 
 ## What's proved, and what's tested
 
@@ -195,6 +202,8 @@ The report:
 - Its first line recommends the best setup in the ranking, or says that there is none.
 - A recommendation has a warning exactly when the setup slips or is too hard somewhere, with the
   number of such stretches.
+- It has another exactly when the setup would miss your margin with no bags, on any stretch, out or
+  back. That gives its least margin without them.
 - It also has a warning, which comes last, exactly when it rests on a typical adult's center of mass,
   or on a typical height after a weigh-in.
 - The report follows the setup that you asked for, or else the recommended one, or else the nearest

@@ -142,8 +142,9 @@ fn advise(given: Profile, weighed: Weighed?, stretches: Route, options: Options)
       and is_verdict(
         result.sections[0],
         ranking.rank(me, stretches, options.margin, options.short),
-        me.rider,
+        me,
         weighed,
+        stretches,
       )
       and is_followed(
         result.shown,

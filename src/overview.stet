@@ -1,21 +1,21 @@
 // The part of the report that compares the setups.
 
-import ./profile { Profile, Rider }
+import ./profile { Profile }
 import ./ranking { Ranking }
 import ./route { Route, Stretch }
 import ./scales
-import ./score { Score }
+import ./score { Score, least_margin }
 import ./weigh_in { Weighed }
 import ./wording { section, setup_name, stretch_name }
 
 // Returns the sections, each of which ends with a newline.
 pub fn sections(found: Ranking, me: Profile, weighed: Weighed?, stretches: Route) -> List<Text> {
-  claim result.size > 0 and is_verdict(result[0], found, me.rider, weighed)
+  claim result.size > 0 and is_verdict(result[0], found, me, weighed, stretches)
   claim if weighed is some(rider) {
     result.size > 1 and result[1] == scales.section(rider, me, found, stretches)
   }
 
-  var parts: List<Text> = [verdict(found, me.rider, weighed)]
+  var parts: List<Text> = [verdict(found, me, weighed, stretches)]
   if weighed is some(rider) { parts.push(scales.section(rider, me, found, stretches)) }
   if not found.ranked.is_empty() { parts.push(ranked_table(found)) }
   if not found.ruled_out.is_empty() { parts.push(ruled_out_table(found, stretches)) }
@@ -23,10 +23,17 @@ pub fn sections(found: Ranking, me: Profile, weighed: Weighed?, stretches: Route
 }
 
 // The text names the best setup, with each warning that it's due, or says that there is none.
-pub spec fn is_verdict(text: [u8], found: Ranking, rider: Rider, weighed: Weighed?) -> Bool {
+pub spec fn is_verdict(
+  text: [u8],
+  found: Ranking,
+  me: Profile,
+  weighed: Weighed?,
+  stretches: Route,
+) -> Bool {
   refusal = "No setup is recommended: each one misses the {found.margin}° tipping margin.\n"
   best = found.ranked.first() else return text == refusal
   (too_hard, slipping) = (best.stretches_beyond_strength, best.slipping_stretches)
+  unloaded = least_margin(Profile { ..me, bags: [] }, best.setup, stretches)
   text
     == "Recommended: {setup_name(best.setup)}\n"
       + (if too_hard > 0 {
@@ -35,20 +42,25 @@ pub spec fn is_verdict(text: [u8], found: Ranking, rider: Rider, weighed: Weighe
         ""
       })
       + (if slipping > 0 { "  Warning: its tires slip on {count(slipping)}.\n" } else { "" })
-      + (if rider.center is none {
+      + (if unloaded < found.margin {
+        "  Warning: without your bags, its least margin is {unloaded}°, and it may tip.\n"
+      } else {
+        ""
+      })
+      + (if me.rider.center is none {
         "  Warning: this rests on a typical adult's center of mass. If yours is further back, it may tip.\n"
       } else {
         ""
       })
-      + (if weighed is some(me) and me.is_height_typical {
+      + (if weighed is some(rider) and rider.is_height_typical {
         "  Warning: your center's height is a typical adult's. If yours is higher, it may tip.\n"
       } else {
         ""
       })
 }
 
-fn verdict(found: Ranking, rider: Rider, weighed: Weighed?) -> Text {
-  claim is_verdict(result, found, rider, weighed)
+fn verdict(found: Ranking, me: Profile, weighed: Weighed?, stretches: Route) -> Text {
+  claim is_verdict(result, found, me, weighed, stretches)
 
   best = found.recommended()
     else return "No setup is recommended: each one misses the {found.margin}° tipping margin.\n"
@@ -62,12 +74,17 @@ fn verdict(found: Ranking, rider: Rider, weighed: Weighed?) -> Text {
     text += "  Warning: its tires slip on {count(best.slipping_stretches)}.\n"
   }
 
-  if rider.center is none {
+  unloaded = least_margin(me.without_bags(), best.setup, stretches)
+  if unloaded < found.margin {
+    text += "  Warning: without your bags, its least margin is {unloaded}°, and it may tip.\n"
+  }
+
+  if me.rider.center is none {
     text += "  Warning: this rests on a typical adult's center of mass."
     text += " If yours is further back, it may tip.\n"
   }
 
-  if weighed is some(me) and me.is_height_typical {
+  if weighed is some(rider) and rider.is_height_typical {
     text += "  Warning: your center's height is a typical adult's. If yours is higher, it may tip.\n"
   }
 

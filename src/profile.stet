@@ -59,6 +59,8 @@ pub data Rider {
 pub data Profile { chair: Chair, rider: Rider, bags: List<Bag> = [] }
 Profile is Json
 
+pub fn Profile.without_bags(self) -> Profile { Profile { ..self, bags: [] } }
+
 pub data InvalidProfile { message: Text }
 
 // The center of mass of an adult who sits upright, for a rider who doesn't give their own.

@@ -81,7 +81,7 @@ fn row(label: Str, scored: Score, me: Profile, margin: Degrees) -> List<Text> {
 // What the rear scales and the caster scales would total, with no bags. Unlike a stretch's loads,
 // these have no rolling resistance, and go below zero if the chair would tip.
 fn totals(me: Profile, setup: Setup) -> (F64, F64) {
-  rig = Rig(Profile { ..me, bags: [] }, setup)
+  rig = Rig(me.without_bags(), setup)
   caster_kg = rig.kg * rig.center.forward / rig.wheelbase
   (rig.kg - caster_kg, caster_kg)
 }

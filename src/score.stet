@@ -112,6 +112,15 @@ pub fn Score.new(profile: Profile, setup: Setup, stretches: Route, short: ShortL
   }
 }
 
+// A Score's margin, without its other figures.
+pub fn least_margin(profile: Profile, setup: Setup, stretches: Route) -> Degrees {
+  claim every margin: Degrees {
+    (result >= margin) == keeps_margin(profile, setup, stretches, margin)
+  }
+
+  closest_call(trip.ride(profile, setup, stretches)).tipping.margin
+}
+
 // A setup's figures are those of a route without the short stretches, so those never change them.
 pub proof fn short_stretches_are_left_out(
   profile: Profile,
