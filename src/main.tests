@@ -373,6 +373,15 @@ test "the whole report, after a weigh-in in the setup that's recommended" with s
   })
 }
 
+const weighed_wrong_hole: Str = embed "reports/weighed_wrong_hole.txt"
+
+test "the whole report, after a weigh-in that names the wrong hole" with scenarios {
+  with_tool(() => {
+    expect run_weighed(samples.weigh_in_json.replace("A2", "A4"))
+      == CommandResult { stdout: weighed_wrong_hole }
+  })
+}
+
 const short_driveway: Str = embed "reports/short_driveway.txt"
 const short_none: Str = embed "reports/short_none.txt"
 const short_weighed: Str = embed "reports/short_weighed.txt"
@@ -495,12 +504,16 @@ fn bags_warning(margin: Str) -> Text {
   "  Warning: without your bags, its least margin is {margin}°, and it may tip."
 }
 
+const weighed_lap_load: Str = embed "reports/weighed_lap_load.txt"
+
 test "a setup that only the shopping holds down is warned of, whichever is followed"
     with scenarios {
   with_tool(() => {
     write_inputs(with_lap_load(25.0), "Flat,100,1,0,asphalt\n")
     source = weigh_in_json("A1", "30.8 30.8 7.3 7.2", "14.0")
-    ran = run_weighed(source, each("", "--axle A1 --seat low"))
+    expect run_weighed(source) == CommandResult { stdout: weighed_lap_load }
+
+    ran = run_weighed(source, "--axle A1 --seat low")
     expect ran.stdout.starts_with("Recommended: axle A5, seat high\n{bags_warning("-1.0")}\n\n")
     expect ran.exit_code == 0
   })
