@@ -183,6 +183,14 @@ fn advise(given: Profile, weighed: Weighed?, stretches: Route, options: Options)
       )
   }
 
+  // A weigh-in's file can't show a slip, so nothing is recommended on one without asking for a
+  // check.
+  claim if succeeds and result.exit_code == 0 and weighed is not none {
+    result.sections[1].ends_with(
+      "  Before riding, weigh again in the recommended setup. If a total is over 2 kg off, redo the weigh-in.\n"
+    )
+  }
+
   // It has all the details of the setup that it follows, which go by the same margin.
   claim if succeeds {
     every text in Details(me, result.shown, stretches, options.margin, options.short).sections() {

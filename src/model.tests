@@ -356,7 +356,13 @@ fn weigh_in_lines(
   if is_height_typical { title += " (typical)" }
 
   var lines: List<Text> = [title, "Weighed {weighed.scales_line(me, margin)}"]
-  if ranked.first() is some(best) { lines.push("Recommended {best.scales_line(me, margin)}") }
+  if ranked.first() is some(best) {
+    lines.push("Recommended {best.scales_line(me, margin)}")
+    lines.push(
+      "Before riding, weigh again in the recommended setup. If a total is over 2 kg off, redo the weigh-in."
+    )
+  }
+
   lines
 }
 
