@@ -64,7 +64,8 @@
   and zero has no sign. Weights round the same way for the 2.0 kg check. An implausible figure is
   shown to a tenth, rounded away from its range.
 - The weigh-in's section has a Recommended row exactly when a setup is recommended, even the weighed
-  one. `--axle` and `--seat` don't change the section.
+  one, and the line that asks to weigh again is always right under it. `--axle` and `--seat` don't
+  change the section.
 - A setup that keeps the margin everywhere is shown and ranked with its least margin on the stretches
   that aren't short. One that's ruled out is shown and ordered with its least on the whole route, in
   the weigh-in's row too, so the figure and the place always explain why it's ruled out.

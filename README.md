@@ -87,6 +87,7 @@ is marked `(typical)` and warned of under a recommendation.
                    Axle  Seat  Rear scales  Caster scales  Margin  Peak effort
       Weighed      A2    high      48.3 kg        28.3 kg    8.0°          97%
       Recommended  A3    low       50.8 kg        25.8 kg    6.7°          92%
+      Before riding, weigh again in the recommended setup. If a total is over 2 kg off, redo the weigh-in.
 
 The center is measured from the seat's corner, and rightward is negative. The scales are what each
 pair would total in that setup without bags, so your fitter can check the change against them. **A
@@ -98,8 +99,12 @@ A weigh-in is refused if your chair has no such setup, or if the weight is more 
 profile's. It's refused as implausible if what's worked out is outside 5 to 500 kg, 0 to 400 mm
 forward, 150 mm to either side, or 100 to 500 mm up.
 
-**Check which reading is which.** Swapped readings that stay plausible, whether left for right or
-rear for casters, aren't caught.
+**Check the holes' names, and which reading is which.** A wrong hole's name isn't caught, if your
+chair has that setup and the result is plausible. Nor are swapped readings that stay plausible, whether
+left for right or rear for casters. So before you ride, weigh again in the recommended setup, without
+bags, and redo the weigh-in if either total is over 2 kg from that row's. **Weighing again won't reveal
+every slip.** A wrong angle or a swap of left and right doesn't change those totals, and a small slip
+can change them by less than 2 kg.
 
 ## Your route
 
@@ -230,7 +235,8 @@ A weigh-in:
 - All that's said above of setups and the report then holds for that weight and center. Nothing else
   in your profile changes.
 - The weigh-in's section comes second. It marks the weighed setup as ruled out exactly when that
-  misses your margin, and names the recommended setup exactly when there is one.
+  misses your margin, and names the recommended setup, and asks you to weigh again, exactly when there
+  is one.
 
 ### Checked on every run
 

@@ -15,13 +15,18 @@ type Millimeters = Decimal(0)
 
 const alignments: List<unicode.Align> = [:left, :left, :left, :right, :right, :right, :right]
 
+// A slip such as a wrong hole's name gives readings that are just as plausible as the right ones.
+const weigh_again = "  Before riding, weigh again in the recommended setup. If a total is over 2 kg off, redo the weigh-in.\n"
+
 // `me` is the profile with the weighed rider in it, and `found` is its ranking.
 pub fn section(weighed: Weighed, me: Profile, found: Ranking, stretches: Route) -> Text {
   // What's claimed of the rows holds for the table that's printed.
   claim result
     == wording.section(title(weighed), rows(weighed.setup, me, found, stretches), alignments)
+      + if found.ranked.is_empty() { "" } else { weigh_again }
 
-  wording.section(title(weighed), rows(weighed.setup, me, found, stretches), alignments)
+  text = wording.section(title(weighed), rows(weighed.setup, me, found, stretches), alignments)
+  if found.recommended() is none { text } else { text + weigh_again }
 }
 
 fn title(weighed: Weighed) -> Text {

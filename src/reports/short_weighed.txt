@@ -5,6 +5,7 @@ Weigh-in: you are 64.5 kg, centered 178 mm forward, 6 mm left and 271 mm up
                Axle  Seat  Rear scales  Caster scales  Margin  Peak effort
   Weighed      A2    high      48.3 kg        28.3 kg    8.0°          97%
   Recommended  A3    low       50.8 kg        25.8 kg    6.7°          92%
+  Before riding, weigh again in the recommended setup. If a total is over 2 kg off, redo the weigh-in.
 
 Setups that keep a 4.5° tipping margin, best first
                   Least    Peak  Average    Peak    Peak   Too

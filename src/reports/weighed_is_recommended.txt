@@ -4,6 +4,7 @@ Weigh-in: you are 63.7 kg, centered 194 mm forward, 0 mm left and 216 mm up
                Axle  Seat  Rear scales  Caster scales  Margin  Peak effort
   Weighed      A4    high      50.6 kg        25.2 kg    7.6°          64%
   Recommended  A4    high      50.6 kg        25.2 kg    7.6°          64%
+  Before riding, weigh again in the recommended setup. If a total is over 2 kg off, redo the weigh-in.
 
 Setups that keep a 5.0° tipping margin, best first
                   Least    Peak  Average    Peak    Peak   Too

@@ -6,6 +6,7 @@ Weigh-in: you are 66.0 kg, centered 174 mm forward, 0 mm left and 250 mm up (typ
                Axle  Seat  Rear scales  Caster scales  Margin  Peak effort
   Weighed      A4    high      55.4 kg        22.7 kg    2.8°         127%  ruled out
   Recommended  A2    high      49.8 kg        28.3 kg    6.8°         134%
+  Before riding, weigh again in the recommended setup. If a total is over 2 kg off, redo the weigh-in.
 
 Setups that keep a 5.0° tipping margin, best first
                   Least    Peak  Average    Peak    Peak   Too

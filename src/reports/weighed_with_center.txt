@@ -4,6 +4,7 @@ Weigh-in: you are 62.0 kg, centered 141 mm forward, -15 mm left and 300 mm up
                Axle  Seat   Rear scales  Caster scales  Margin  Peak effort
   Weighed      A5    front      57.8 kg        16.3 kg    0.0°          77%  ruled out
   Recommended  A1    front      46.7 kg        27.4 kg    7.6°          84%
+  Before riding, weigh again in the recommended setup. If a total is over 2 kg off, redo the weigh-in.
 
 Setups that keep a 6.0° tipping margin, best first
                    Least    Peak  Average    Peak    Peak   Too
