@@ -387,6 +387,8 @@ const short_none: Str = embed "reports/short_none.txt"
 const short_weighed: Str = embed "reports/short_weighed.txt"
 const short_slips: Str = embed "reports/short_slips.txt"
 const short_reorders: Str = embed "reports/short_reorders.txt"
+const short_garage_ramp: Str = embed "reports/short_garage_ramp.txt"
+const short_lap_load: Str = embed "reports/short_lap_load.txt"
 
 // Puts this row in the example's route, as its third stretch.
 fn add_to_route(row: Str) {
@@ -466,6 +468,33 @@ test "a short stretch that keeps the margin leaves the ranking as it is" with sc
   })
 }
 
+test "the whole report, where a short ramp has the least margin" with scenarios {
+  with_tool(() => {
+    write_file("route.csv", "{example_route}Garage ramp,2,15,0,concrete\n")
+    expect run_weighed(samples.weigh_in_json, "--short 2")
+      == CommandResult { stdout: short_garage_ramp }
+  })
+}
+
+test "the margin on a short stretch breaks a tie" with scenarios {
+  with_tool(() => {
+    // This rider's efforts are all 1%. The high seat is ahead on the level, and the low one on a
+    // tilt.
+    var me = samples.example_profile()
+    me.chair.axle_holes.retain(axle => axle.name is "A2" | "A3")
+    me.chair.seat_holes[0].only_with_axles = ["A3"]
+    me.chair.seat_holes[1].only_with_axles = ["A2"]
+    me.rider.push_n = HandStrength { left: 2000, right: 2000 }
+    me.rider.brake_n = none
+    write_inputs(me, "Rua,100,0,0,smooth\n")
+    expect run_command("me.json route.csv").stdout.starts_with("Recommended: axle A2, seat high\n")
+
+    write_inputs(me, "Rua,100,0,0,smooth\nGutter,1,0,20,concrete\n")
+    expect run_command("me.json route.csv --short 1").stdout
+      .starts_with("Recommended: axle A3, seat low\n")
+  })
+}
+
 test "a route with only short stretches gives no advice" with scenarios {
   with_tool(() => {
     expect run_on("Driveway,2,2,-14,cobbles\nDoorway,1.5,1,0,smooth\n", "--short 2")
@@ -538,6 +567,9 @@ test "the warning about bags counts a short stretch, and has its place among the
       {bags_warning("3.7")}
       {center_warning}
       """
+
+    expect run_command("me.json route.csv --short 2 --axle A1 --seat low")
+      == CommandResult { stdout: short_lap_load }
   })
 }
 
