@@ -117,13 +117,7 @@ fn Trip.judged(self) -> Trip { Trip { ..self, legs: @legs.filter(leg => not leg.
 
 fn Trip.priorities(self) -> List<Int> {
   judged = @judged()
-  [
-    @slipping(),
-    @too_hard(),
-    judged.peak(leg => leg.effort),
-    judged.average(),
-    -judged.closest().margin,
-  ]
+  [@slipping(), @too_hard(), judged.peak(leg => leg.effort), judged.average(), -@closest().margin]
 }
 
 fn stretches_in_words(count: Int) -> Text {
@@ -187,7 +181,7 @@ fn ranking_lines(ranked: [Trip], ruled_out: [Trip], margin: Int) -> List<Text> {
     efforts = "{judged.peak(leg => leg.effort)}% {tenths(judged.average())}%"
     hands = "{tenths(judged.peak(leg => leg.left.abs()))} N {tenths(judged.peak(leg => leg.right.abs()))} N"
     figures =
-      "{tenths(judged.closest().margin)}° {efforts} {hands} {trip.too_hard()} {trip.slipping()}"
+      "{tenths(trip.closest().margin)}° {efforts} {hands} {trip.too_hard()} {trip.slipping()}"
     lines.push("{at + 1} {trip.axle} {trip.seat} {figures}")
   }
 
@@ -337,9 +331,7 @@ fn Trip.scales_line(self, me: Profile, margin: Int) -> Text {
   rear = me.rider.kg + me.chair.frame.kg + me.chair.rear_wheels_kg - casters
   scales = "{tenths(nearest(10.0 * rear))} kg {tenths(nearest(10.0 * casters))} kg"
   label = if @closest().margin < margin { " ruled out" } else { "" }
-  least =
-    @legs.filter(leg => not leg.is_short or leg.margin < margin).map(leg => leg.margin).sorted()[0]
-  "{@axle} {@seat} {scales} {tenths(least)}° {@judged().peak(leg => leg.effort)}%{label}"
+  "{@axle} {@seat} {scales} {tenths(@closest().margin)}° {@judged().peak(leg => leg.effort)}%{label}"
 }
 
 fn weigh_in_lines(

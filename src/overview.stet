@@ -115,6 +115,8 @@ fn ranked_table(found: Ranking) -> Text {
 }
 
 fn ranked_row(place: Int, scored: Score) -> List<Text> {
+  claim result.size > 3 and result[3] == "{scored.margin()}°"
+
   [
     "{place}",
     scored.setup.axle.name,

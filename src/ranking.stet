@@ -34,7 +34,7 @@ pub spec fn is_better(one: Score, other: Score) -> Bool {
   } else if one.average_effort != other.average_effort {
     one.average_effort < other.average_effort
   } else {
-    one.ranking_margin > other.ranking_margin
+    one.margin() > other.margin()
   }
 }
 

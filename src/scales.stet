@@ -55,6 +55,10 @@ fn rows(setup: Setup, me: Profile, found: Ranking, stretches: Route) -> List<Lis
       and result[2][2] == best.setup.seat.name
   }
 
+  // Each margin is the setup's least on the whole route.
+  claim result[1][5] == "{Score(me, setup, stretches, found.short).margin()}°"
+  claim if found.ranked.first() is some(best) { result[2][5] == "{best.margin()}°" }
+
   var lines: List<List<Text>> = [
     ["", "Axle", "Seat", "Rear scales", "Caster scales", "Margin", "Peak effort"],
     row("Weighed", Score(me, setup, stretches, found.short), me, found.margin),
