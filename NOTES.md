@@ -1,11 +1,7 @@
 # Notes
 
 ## Open questions
-- Should a short stretch count toward every margin that's shown? The ticket for `--short` judges
-  setups as if short stretches weren't there, which could recommend one that tips on a driveway.
-  Rule 2 outranks that, so a short stretch still rules a setup out. Where a setup keeps the margin on
-  it, the ticket is followed, so its least margin in the ranking can be wider than its margin on that
-  stretch. Counting it there too would be more cautious, and could reorder setups that tie on effort.
+None.
 
 ## Rules that must always hold
 1. I'm only offered mounting holes that my chair really has, and every setup that it has is tried.
@@ -27,6 +23,8 @@
 13. When no stretch is short, my report is exactly what it is without `--short`.
 14. I'm never recommended a setup that misses my margin without my bags, unless a warning under it
     says so.
+15. No setup's least margin is ever shown as wider than it is on some stretch of my route, however
+    short.
 
 ## Other rules
 - "Either direction" is out and back, for all four ways of tipping. The default margin is 5 degrees.
@@ -66,8 +64,5 @@
 - The weigh-in's section has a Recommended row exactly when a setup is recommended, even the weighed
   one, and the line that asks to weigh again is always right under it. `--axle` and `--seat` don't
   change the section.
-- A setup that keeps the margin everywhere is shown and ranked with its least margin on the stretches
-  that aren't short. One that's ruled out is shown and ordered with its least on the whole route, in
-  the weigh-in's row too, so the figure and the place always explain why it's ruled out.
 - The peak forces at each hand leave out short stretches, as the efforts do.
 - A stretch's length isn't rounded to see if it's short, so 2.01 m isn't short with `--short 2`.

@@ -144,8 +144,8 @@ A driveway that you clear with one push can set every setup's peak effort, and h
 tire you. With `--short METERS`, from 0.1 to 5 with at most one decimal place, a stretch of that
 length or less is short. It works with all the other options.
 
-Short stretches are left out of the ranking's least margin, efforts and peak forces, and so of the
-order and the recommendation that go by those. They're also left out of a weigh-in's rows, and of the
+Short stretches are left out of the ranking's efforts and peak forces, and so of the order and the
+recommendation that go by those. They're also left out of a weigh-in's peak efforts, and of the
 hardest stretches, even if that leaves fewer than three. The average effort is over the other
 stretches' length. Each keeps its number and its two rows in the stretch-by-stretch table, marked
 `(short)`. A route with only short stretches is refused.
@@ -153,10 +153,9 @@ stretches' length. Each keeps its number and its two rows in the stretch-by-stre
 A short stretch still counts in Too hard and Slips, with the same effect on the order and the
 warnings, and is still listed if it's beyond your strength.
 
-**A short stretch can still tip you, so a setup that misses your margin on one is still ruled out.**
-A setup that's ruled out shows its least margin on the whole route, in a weigh-in's row too. One
-that's ranked keeps your margin everywhere, but may have less on a short stretch than the ranking
-shows. The stretch-by-stretch table has that figure.
+**A short stretch can still tip you, so it counts in every margin.** A setup that misses your margin
+on one is still ruled out. The margin that a setup is shown with, in a weigh-in's rows too, and that
+breaks a tie, is its least on the whole route.
 
 ## Reading the report
 
@@ -199,8 +198,10 @@ Setups:
 - A stretch's effort is the least whole percentage of your strength that's enough for both hands.
 - The ranking is in the order that's given above. Setups that are ruled out are in order of margin,
   with the nearest miss first. Setups that tie stay in the order they were tried.
-- Short stretches never change a setup's peak effort, average effort or peak hand forces, or its
-  least margin in the ranking. Too hard and Slips count every stretch.
+- The margin in a setup's row of the ranking or of a weigh-in, and the one that breaks a tie, is its
+  least on any stretch, even a short one.
+- Short stretches never change a setup's peak effort, average effort or peak hand forces. Too hard
+  and Slips count every stretch.
 - A route with only short stretches gets no advice.
 
 The report:
@@ -254,7 +255,7 @@ the ends of the ranges.
   profile's order.
 - Which stretches count as short, the `(short)` mark and its line, and that the whole report is
   unchanged when no stretch is short.
-- The rest of what's printed: how names, numbers and tables are written, the figures in every table,
+- The rest of what's printed: how names, numbers and tables are written, the other figures in tables,
   the closing lines, and which rows are in the ranking, the ruled-out setups, the stretch-by-stretch
   table and the hardest stretches. Whole reports are compared with a plain model's, on generated
   chairs and routes. That model shares the program's physics.

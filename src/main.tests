@@ -459,12 +459,24 @@ test "a setup that misses the margin on a short stretch is never recommended" wi
   })
 }
 
-test "a short stretch that keeps the margin leaves the ranking as it is" with scenarios {
+// Each setup's figures in the ranking, from its least margin on.
+fn ranking_on(rows: Str, options: Str = "") -> Map<Text, List<Text>> {
+  ranking = run_on(rows, "--margin 1 {options}").stdout.split_text("\n\n").list()[1]
+  Map.of(samples.rows_of(ranking)[2..], row => {
+    words = row.words().map(word => Text(word))
+    ("{words[1]} {words[2]}", copy words[3..])
+  })
+}
+
+test "a short stretch that keeps the margin changes the ranking's margins, and no other figure"
+    with scenarios {
   with_tool(() => {
     // The ramp has every setup's least margin, and isn't too hard.
-    with_ramp = run_on("Ramp,1,8,0,concrete\nRua,100,1,0,asphalt", "--short 1 --margin 1").stdout
-    without = run_on("Rua,100,1,0,asphalt", "--margin 1").stdout
-    expect with_ramp.cut_text("Stretch by").0 == without.cut_text("Stretch by").0
+    with_ramp = ranking_on("Ramp,1,8,0,concrete\nRua,100,1,0,asphalt", "--short 1")
+    ramp_alone = ranking_on("Ramp,1,8,0,concrete")
+    var without = ranking_on("Rua,100,1,0,asphalt")
+    for setup, cells in ramp_alone { without[setup][0] = cells[0] }
+    expect with_ramp.size == 8 and with_ramp.entry_list() == without.entry_list()
   })
 }
 

@@ -121,7 +121,7 @@ fn ranked_row(place: Int, scored: Score) -> List<Text> {
     "{place}",
     scored.setup.axle.name,
     scored.setup.seat.name,
-    "{scored.ranking_margin}°",
+    "{scored.margin()}°",
     "{scored.peak_effort}%",
     "{scored.average_effort}%",
     "{scored.peak_hands.left} N",

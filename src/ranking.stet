@@ -49,7 +49,7 @@ fn rank_key(scored: Score) -> (Int, Int, Int, Int, Int) {
     scored.stretches_beyond_strength,
     scored.peak_effort,
     scored.average_effort.units,
-    -scored.ranking_margin.units,
+    -scored.margin().units,
   )
 }
 

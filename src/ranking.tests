@@ -44,7 +44,7 @@ test "a side tilt alone can rule out every setup" {
 test "slipping counts most, then strength, peak effort, average effort and margin" {
   base = rank_example(samples.stretch(1.0)).ranked[0]
   var steadier = copy base
-  steadier.ranking_margin += 1
+  steadier.closest_call.tipping.margin += 1
   best_first = [
     steadier,
     base,

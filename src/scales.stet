@@ -70,20 +70,17 @@ fn rows(setup: Setup, me: Profile, found: Ranking, stretches: Route) -> List<Lis
 
 fn row(label: Str, scored: Score, me: Profile, margin: Degrees) -> List<Text> {
   (rear_kg, caster_kg) = totals(me, scored.setup)
-
-  // The margin is the one that the setup has in the ranking, or among those that are ruled out.
-  is_ruled_out = scored.margin() < margin
   var cells: List<Text> = [
     label,
     scored.setup.axle.name,
     scored.setup.seat.name,
     "{round_kg(without_float_error(rear_kg))} kg",
     "{round_kg(without_float_error(caster_kg))} kg",
-    "{if is_ruled_out { scored.margin() } else { scored.ranking_margin }}°",
+    "{scored.margin()}°",
     "{scored.peak_effort}%",
   ]
 
-  if is_ruled_out { cells.push("ruled out") }
+  if scored.margin() < margin { cells.push("ruled out") }
   cells
 }
 

@@ -36,13 +36,13 @@ test "the weighed setup is ruled out only if it misses the margin" {
   expect rows_for(weighed, me, has + 0.1)[1].ends_with("% ruled out")
 }
 
-test "a short stretch only shows in the weighed setup's row if that's ruled out" {
+test "a short stretch sets the weighed setup's margin but not its effort, ruled out or not" {
   weighed = weighed_at(Center { forward_mm: 210.0, up_mm: 250.0 })
   me = weigh_in.applied(samples.example_profile(), weighed)
   stretches: Route = [samples.stretch(0.0), samples.driveway(14.0)]
   flat = Score(me, weighed.setup, [stretches[0]], none)
   (margin, ending) = each(
-    (Degrees.units(105), "{flat.margin()}° {flat.peak_effort}%"),
+    (Degrees.units(105), "10.5° {flat.peak_effort}%"),
     (Degrees.units(106), "10.5° {flat.peak_effort}% ruled out"),
   )
 

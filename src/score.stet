@@ -23,7 +23,6 @@ pub data Score {
   stretches_beyond_strength: Int,
 
   // Those count every stretch, and these leave out the short ones.
-  ranking_margin: Degrees,
   peak_effort: Int,
   average_effort: Percent,  // This is by distance, out and back.
   peak_hands: Hands,        // The largest force at each hand, whether it pushes or brakes.
@@ -69,7 +68,6 @@ pub fn Score.new(profile: Profile, setup: Setup, stretches: Route, short: ShortL
   claim result.closest_call == closest_call(trip.ride(profile, setup, stretches))
 
   spec others = trip.without_short(trip.ride(profile, setup, stretches), short)
-  claim result.ranking_margin == closest_call(others).tipping.margin
   claim result.peak_effort == peak_effort(others)
   claim result.average_effort == average_effort(others)
   claim result.peak_hands == peak_hands(others)
@@ -105,7 +103,6 @@ pub fn Score.new(profile: Profile, setup: Setup, stretches: Route, short: ShortL
     closest_call: closest,
     slipping_stretches,
     stretches_beyond_strength,
-    ranking_margin: closest_call(judged).tipping.margin,
     peak_effort: peak_effort(judged),
     average_effort: average_effort(judged),
     peak_hands: peak_hands(judged),
@@ -121,7 +118,7 @@ pub fn least_margin(profile: Profile, setup: Setup, stretches: Route) -> Degrees
   closest_call(trip.ride(profile, setup, stretches)).tipping.margin
 }
 
-// A setup's figures are those of a route without the short stretches, so those never change them.
+// A setup's efforts are those of a route without the short stretches, so those never change them.
 pub proof fn short_stretches_are_left_out(
   profile: Profile,
   setup: Setup,
@@ -137,7 +134,6 @@ pub proof fn short_stretches_are_left_out(
     scored.peak_effort == plain.peak_effort
       and scored.average_effort == plain.average_effort
       and scored.peak_hands == plain.peak_hands
-      and scored.ranking_margin == plain.margin()
   }
 
   if trip.ride(profile, setup, stretches) returns whole

@@ -88,7 +88,7 @@ test "a short stretch only adds to the counts and the closest call" {
   (flat, hill) = (samples.stretch(0.0), samples.stretch(-8.0, 3.0))
   ramp = samples.driveway(each(-30.0, 30.0), surface: :wet_calcada)
   found = score_of([flat, ramp, hill], 2)
-  expect found.closest_call.at == 1 and found.margin() < found.ranking_margin
+  expect found.closest_call.at == 1 and found.margin() < score_of([flat, hill]).margin()
   expect found == Score {
     ..score_of([flat, hill]),
     closest_call: score_of([flat, ramp, hill]).closest_call,
