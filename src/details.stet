@@ -4,7 +4,7 @@ import unicode
 import ./passage { Degrees, Passage }
 import ./profile { Newtons, Profile }
 import ./rig { Rig }
-import ./route { Direction, ShortLimit, Stretch, is_short }
+import ./route { Direction, ShortLimit, Stretch }
 import ./score { keeps_margin }
 import ./setups { Setup }
 import ./trip { Crossing, Leg, comes_before, is_too_hard }
@@ -59,7 +59,7 @@ pub fn Details.new(
 pub fn Details.sections(self) -> List<Text> {
   claim result.has(@beyond_strength_table())
 
-  hardest = trip.hardest(@crossings, @short)
+  hardest = trip.hardest(@crossings)
   [@stretch_table(hardest), @hardest_table(hardest), @beyond_strength_table()]
 }
 
@@ -77,13 +77,7 @@ fn Details.stretch_table(self, hardest: [Size]) -> Text {
   ]
 
   for at, crossing in @crossings {
-    mark = if is_short(crossing.length_m, @short) {
-      " (short)"
-    } else if hardest.has(at) {
-      " *"
-    } else {
-      ""
-    }
+    mark = if crossing.is_short { " (short)" } else if hardest.has(at) { " *" } else { "" }
 
     rows.push(@stretch_row("{stretch_name(@stretches, at)}{mark}", :out, crossing.out))
     rows.push(@stretch_row("", :back, crossing.back))
@@ -96,7 +90,7 @@ fn Details.stretch_table(self, hardest: [Size]) -> Text {
 }
 
 fn Details.short_note(self) -> Text {
-  if @short is some(limit) and @stretches.any(stretch => is_short(stretch.length_m, limit)) {
+  if @short is some(limit) and @stretches.any(stretch => stretch.is_short) {
     "  A stretch marked (short) is {limit} m or less, and is left out of the ranking's efforts.\n"
   } else {
     ""

@@ -9,7 +9,7 @@ import ./overview { is_verdict }
 import ./passage { Degrees }
 import ./profile { InvalidProfile, Profile }
 import ./ranking { Ranking }
-import ./route { InvalidRoute, Route, ShortLimit, is_short }
+import ./route { InvalidRoute, Route, ShortLimit }
 import ./scales
 import ./score { keeps_margin }
 import ./setups { Setup }
@@ -121,18 +121,19 @@ spec fn is_followed(setup: Setup, found: Ranking, options: Options) -> Bool {
 // What the rider is told. The sections are printed with a blank line between them.
 data Advice { sections: List<Text>, shown: Setup, exit_code: u8 }
 
-fn advise(given: Profile, weighed: Weighed?, stretches: Route, options: Options) -> Advice {
+fn advise(given: Profile, weighed: Weighed?, written: Route, options: Options) -> Advice {
   // After a weigh-in, all of these claims are about the weighed rider.
   spec me = weigh_in.applied(given, weighed)
+  spec marked = route.mark_short(written, options.short)
   spec has_safe_setup = any setup in setups.available(me.chair) {
-    keeps_margin(me, setup, stretches, options.margin)
+    keeps_margin(me, setup, marked, options.margin)
   }
 
   claim if succeeds {
     result.exit_code == if has_safe_setup { 0 } else { 1 }
   }
 
-  spec is_all_short = every stretch in stretches { is_short(stretch.length_m, options.short) }
+  spec is_all_short = every stretch in marked { stretch.is_short }
   claim if is_all_short { fails Mistake(_) }
   claim if options.axle is none and not is_all_short { succeeds }
 
@@ -141,22 +142,18 @@ fn advise(given: Profile, weighed: Weighed?, stretches: Route, options: Options)
     result.sections.size > 0
       and is_verdict(
         result.sections[0],
-        ranking.rank(me, stretches, options.margin, options.short),
+        ranking.rank(me, marked, options.margin),
         me,
         weighed,
-        stretches,
+        marked,
       )
-      and is_followed(
-        result.shown,
-        ranking.rank(me, stretches, options.margin, options.short),
-        options,
-      )
+      and is_followed(result.shown, ranking.rank(me, marked, options.margin), options)
   }
 
   // Nothing is recommended that needs the bags to keep the margin, without a warning under it.
   claim if succeeds
-      and ranking.rank(me, stretches, options.margin, options.short).ranked.first() is some(best)
-      and not keeps_margin(Profile { ..me, bags: [] }, best.setup, stretches, options.margin) {
+      and ranking.rank(me, marked, options.margin).ranked.first() is some(best)
+      and not keeps_margin(Profile { ..me, bags: [] }, best.setup, marked, options.margin) {
     result.sections[0].contains("  Warning: without your bags, its least margin is ")
   }
 
@@ -175,12 +172,8 @@ fn advise(given: Profile, weighed: Weighed?, stretches: Route, options: Options)
   // A weigh-in's section comes next, and doesn't depend on the setup that's followed.
   claim if succeeds and weighed is some(rider) {
     result.sections.size > 1
-      and result.sections[1] == scales.section(
-        rider,
-        me,
-        ranking.rank(me, stretches, options.margin, options.short),
-        stretches,
-      )
+      and result.sections[1]
+        == scales.section(rider, me, ranking.rank(me, marked, options.margin), marked)
   }
 
   // A weigh-in's file can't show a slip, so nothing is recommended on one without asking for a
@@ -193,17 +186,18 @@ fn advise(given: Profile, weighed: Weighed?, stretches: Route, options: Options)
 
   // It has all the details of the setup that it follows, which go by the same margin.
   claim if succeeds {
-    every text in Details(me, result.shown, stretches, options.margin, options.short).sections() {
+    every text in Details(me, result.shown, marked, options.margin, options.short).sections() {
       result.sections.has(text)
     }
   }
 
-  if stretches.all(stretch => is_short(stretch.length_m, options.short)) {
+  stretches = route.mark_short(written, options.short)
+  if stretches.all(stretch => stretch.is_short) {
     fail Mistake { message: "every stretch is short, so there's nothing to rank by" }
   }
 
   rider_profile = weigh_in.applied(given, weighed)
-  found = ranking.rank(rider_profile, stretches, options.margin, options.short)
+  found = ranking.rank(rider_profile, stretches, options.margin)
   prove if found.ranked.size > 0 { has_safe_setup } by {
     prove setups.available(me.chair).any(setup => identical(setup, found.ranked[0].setup))
   }
@@ -211,7 +205,7 @@ fn advise(given: Profile, weighed: Weighed?, stretches: Route, options: Options)
   prove if found.ranked.size == 0 { not has_safe_setup }
   shown = setup_to_follow(found, options)
   sections = overview.sections(found, rider_profile, weighed, stretches)
-    + Details(rider_profile, shown, stretches, found.margin, found.short).sections()
+    + Details(rider_profile, shown, stretches, found.margin, options.short).sections()
     + [overview.caveats(rider_profile)]
   Advice { sections, shown, exit_code: if found.recommended() is none { 1 } else { 0 } }
 }

@@ -4,7 +4,7 @@ import ./samples
 
 fn sections_for(stretches: Route, margin: Degrees) -> List<Text> {
   me = samples.example_profile()
-  sections(ranking.rank(me, stretches, margin, none), me, none, stretches)
+  sections(ranking.rank(me, stretches, margin), me, none, stretches)
 }
 
 test "a setup that's ruled out says where and how it would tip, out or back" {

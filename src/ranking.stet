@@ -2,13 +2,12 @@
 
 import ./passage { Degrees }
 import ./profile { Chair, Profile }
-import ./route { Route, ShortLimit }
+import ./route { Route }
 import ./score { Score, keeps_margin }
 import ./setups { is_real }
 
 pub type Ranking {
   pub readonly margin: Degrees,
-  pub readonly short: ShortLimit?,
   pub readonly ranked: List<Score>,     // The best comes first.
   pub readonly ruled_out: List<Score>,  // The nearest miss comes first.
 }
@@ -53,8 +52,8 @@ fn rank_key(scored: Score) -> (Int, Int, Int, Int, Int) {
   )
 }
 
-pub fn rank(profile: Profile, stretches: Route, margin: Degrees, short: ShortLimit?) -> Ranking {
-  claim result.margin == margin and result.short == short
+pub fn rank(profile: Profile, stretches: Route, margin: Degrees) -> Ranking {
+  claim result.margin == margin
 
   // Whatever is ranked can be bolted together, and keeps the margin everywhere, even on a short
   // stretch.
@@ -81,12 +80,10 @@ pub fn rank(profile: Profile, stretches: Route, margin: Degrees, short: ShortLim
 
   // None is listed twice, and each has its own figures.
   claim result.ranked.size + result.ruled_out.size == setups.available(profile.chair).size
-  claim every scored in result.ranked {
-    identical(scored, Score(profile, scored.setup, stretches, short))
-  }
+  claim every scored in result.ranked { identical(scored, Score(profile, scored.setup, stretches)) }
 
   claim every scored in result.ruled_out {
-    identical(scored, Score(profile, scored.setup, stretches, short))
+    identical(scored, Score(profile, scored.setup, stretches))
   }
 
   // The best comes first, and setups that tie on everything stay in the profile's order.
@@ -107,17 +104,14 @@ pub fn rank(profile: Profile, stretches: Route, margin: Degrees, short: ShortLim
     }
   }
 
-  scores = setups.available(profile.chair).map(setup => Score(profile, setup, stretches, short))
+  scores = setups.available(profile.chair).map(setup => Score(profile, setup, stretches))
   prove scores.filter(scored => scored.margin() >= margin).size
       + scores.filter(scored => scored.margin() < margin).size
     == scores.size
-  prove every scored in scores {
-    identical(scored, Score(profile, scored.setup, stretches, short))
-  }
+  prove every scored in scores { identical(scored, Score(profile, scored.setup, stretches)) }
 
   Ranking {
     margin,
-    short,
     ranked: best_first(scores, margin),
     ruled_out: nearest_miss_first(scores, margin),
   }

@@ -9,7 +9,7 @@ fn names(scores: [Score]) -> Text {
 }
 
 fn rank_example(stretch: Stretch, margin: Degrees = 5) -> Ranking {
-  rank(samples.example_profile(), [stretch], margin, none)
+  rank(samples.example_profile(), [stretch], margin)
 }
 
 test "the steeper the hill, the further back the recommended axle" {
@@ -63,8 +63,8 @@ test "setups that tie on everything stay in the profile's order, ranked or ruled
   twins.chair.seat_holes = ["y", "b"].map(name => SeatHole { name, forward_mm: 0.0, up_mm: 440.0 })
 
   in_order = "m y, m b, z y, z b, a y, a b"
-  expect names(rank(twins, [samples.stretch(5.0)], 5, none).ranked) == in_order
-  expect names(rank(twins, [samples.stretch(5.0)], 45, none).ruled_out) == in_order
+  expect names(rank(twins, [samples.stretch(5.0)], 5).ranked) == in_order
+  expect names(rank(twins, [samples.stretch(5.0)], 45).ruled_out) == in_order
 }
 
 test "setups that slip going down rank last, whether that's out or back" {
@@ -93,7 +93,7 @@ test "a ranked setup keeps all four wheels down on hills that are steeper by the
     stretches.push(samples.stretch(F64(slope), F64(tilt), surface))
   }
 
-  for scored in rank(loaded, stretches, Degrees(margin), none).ranked {
+  for scored in rank(loaded, stretches, Degrees(margin)).ranked {
     for stretch in stretches {
       for facing in [1.0, -1.0] {
         for extra in [0.0, 0.9 * F64(margin), -0.9 * F64(margin)] {
@@ -133,14 +133,14 @@ test "inputs at the ends of their ranges still get an answer" {
     },
   ]
 
-  found = rank(odd, [samples.stretch(70.0, 70.0, :gravel), samples.stretch(-70.0, 70.0)], 0.1, none)
+  found = rank(odd, [samples.stretch(70.0, 70.0, :gravel), samples.stretch(-70.0, 70.0)], 0.1)
   expect found.ranked.is_empty() and found.ruled_out.size == 8
 }
 
 test "a short stretch rules out the same setups as a long one, out or back" {
   stretches: Route = [samples.stretch(1.0), samples.driveway(each(-14.0, 14.0))]
-  found = rank(samples.example_profile(), stretches, 5, 2)
+  found = rank(samples.example_profile(), route.mark_short(stretches, 2), 5)
   expect names(found.ruled_out) == "A4 high, A5 high"
   expect found.ruled_out.map(scored => scored.closest_call)
-    == rank(samples.example_profile(), stretches, 5, none).ruled_out.map(it => it.closest_call)
+    == rank(samples.example_profile(), stretches, 5).ruled_out.map(it => it.closest_call)
 }

@@ -21,12 +21,7 @@ pub table Surface | wheel_resistance_mm: F64 | caster_resistance_mm: F64 | grip:
 pub type Grade = F64 where -70.0 <= it <= 70.0, "must be from -70 to 70 percent"
 pub type Meters = F64 where 0.01 <= it <= 1e6, "must be from 0.01 to 1,000,000 m"
 
-// A stretch of this many meters or less is short. With no limit, none is.
 pub type ShortLimit = Decimal(1) where 0.1 <= it <= 5, "must be from 0.1 to 5 m"
-
-pub fn is_short(length_m: Meters, short: ShortLimit?) -> Bool {
-  short is some(limit) and length_m <= F64(limit)
-}
 
 // The grades are as the rider meets them on the way out.
 pub data Stretch {
@@ -35,12 +30,26 @@ pub data Stretch {
   slope_pct: Grade,  // This is positive uphill.
   tilt_pct: Grade,   // This is positive when the rider's left side is higher.
   surface: Surface,
+  is_short: Bool = false,  // This is set by `mark_short`, and never by the file.
 }
 
-Stretch is csv.Csv
+Stretch is csv.Csv { skip is_short }
 
 // Any setup would pass on an empty route.
 pub type Route = List<Stretch> where it.size > 0
+
+// A stretch of this many meters or less is short. With no limit, none is.
+pub fn mark_short(stretches: Route, short: ShortLimit?) -> Route {
+  // Nothing else changes.
+  claim result.size == stretches.size and every at, stretch in stretches {
+    identical(result[at], Stretch { ..stretch, is_short: result[at].is_short })
+  }
+
+  stretches.map(stretch => Stretch {
+    ..stretch,
+    is_short: short is some(limit) and stretch.length_m <= F64(limit),
+  })
+}
 
 pub data InvalidRoute { message: Text }
 

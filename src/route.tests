@@ -234,11 +234,19 @@ test "each surface has the figures that the README gives" {
   expect readme.contains("\n| `{surface.name}` | {surface.grip} | {resistances} |\n")
 }
 
+// Which stretches are short, on a route with these lengths.
+fn marks(lengths: Str, short: ShortLimit?) -> List<Bool> {
+  rows = lengths.words().map(meters => "Rua,{meters},0,0,smooth\n")
+  mark_short(parse("{header}{rows.join("")}"), short).map(stretch => stretch.is_short)
+}
+
 test "a stretch is short up to exactly the limit, as both are written" {
   limit = ShortLimit.units(each(1..=50))
-  rows =
-    ["{limit - 0.1}9", "{limit}", "{limit}00", "{limit}00000001"].map(m => "Rua,{m},0,0,smooth")
-  stretches = parse("name,length_m,slope_pct,tilt_pct,surface\n{rows.join("\n")}")
-  expect stretches.map(it => is_short(it.length_m, limit)) == [true, true, true, false]
-  expect not stretches.any(it => is_short(it.length_m, none))
+  lengths = ["{limit - 0.1}9", "{limit}", "{limit}00", "{limit}00000001"]
+  expect lengths.flat_map(meters => marks(meters, limit)) == [true, true, true, false]
+  expect not lengths.any(meters => marks(meters, none)[0])
+}
+
+test "a file can't mark a stretch as short" {
+  expect parse("{header.trim()},is_short\nSé,35,6.5,-2,cobbles,{each("true", "maybe")}\n") == [hill]
 }

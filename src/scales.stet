@@ -56,12 +56,12 @@ fn rows(setup: Setup, me: Profile, found: Ranking, stretches: Route) -> List<Lis
   }
 
   // Each margin is the setup's least on the whole route.
-  claim result[1][5] == "{Score(me, setup, stretches, found.short).margin()}°"
+  claim result[1][5] == "{Score(me, setup, stretches).margin()}°"
   claim if found.ranked.first() is some(best) { result[2][5] == "{best.margin()}°" }
 
   var lines: List<List<Text>> = [
     ["", "Axle", "Seat", "Rear scales", "Caster scales", "Margin", "Peak effort"],
-    row("Weighed", Score(me, setup, stretches, found.short), me, found.margin),
+    row("Weighed", Score(me, setup, stretches), me, found.margin),
   ]
 
   if found.recommended() is some(best) { lines.push(row("Recommended", best, me, found.margin)) }

@@ -9,7 +9,7 @@ fn weighed_at(center: Center, kg: F64 = 64.0) -> Weighed {
 fn rows_for(weighed: Weighed, given: Profile, margin: Degrees) -> List<Text> {
   me = weigh_in.applied(given, weighed)
   stretches: Route = [samples.stretch(0.0)]
-  samples.rows_of(section(weighed, me, ranking.rank(me, stretches, margin, none), stretches))
+  samples.rows_of(section(weighed, me, ranking.rank(me, stretches, margin), stretches))
 }
 
 test "a half rounds away from zero, and zero has no sign" {
@@ -31,7 +31,7 @@ test "the casters' scales are negative in a setup that only a bag holds down" {
 test "the weighed setup is ruled out only if it misses the margin" {
   weighed = weighed_at(Center { forward_mm: 150.0, up_mm: 250.0 })
   me = samples.example_profile()
-  has = Score(weigh_in.applied(me, weighed), weighed.setup, [samples.stretch(0.0)], none).margin()
+  has = Score(weigh_in.applied(me, weighed), weighed.setup, [samples.stretch(0.0)]).margin()
   expect rows_for(weighed, me, has)[1].ends_with("%")
   expect rows_for(weighed, me, has + 0.1)[1].ends_with("% ruled out")
 }
@@ -39,13 +39,13 @@ test "the weighed setup is ruled out only if it misses the margin" {
 test "a short stretch sets the weighed setup's margin but not its effort, ruled out or not" {
   weighed = weighed_at(Center { forward_mm: 210.0, up_mm: 250.0 })
   me = weigh_in.applied(samples.example_profile(), weighed)
-  stretches: Route = [samples.stretch(0.0), samples.driveway(14.0)]
-  flat = Score(me, weighed.setup, [stretches[0]], none)
+  stretches = route.mark_short([samples.stretch(0.0), samples.driveway(14.0)], 2)
+  flat = Score(me, weighed.setup, [stretches[0]])
   (margin, ending) = each(
     (Degrees.units(105), "10.5° {flat.peak_effort}%"),
     (Degrees.units(106), "10.5° {flat.peak_effort}% ruled out"),
   )
 
-  text = section(weighed, me, ranking.rank(me, stretches, margin, 2), stretches)
+  text = section(weighed, me, ranking.rank(me, stretches, margin), stretches)
   expect samples.rows_of(text)[1].ends_with(" kg {ending}")
 }

@@ -6,7 +6,7 @@ import ./passage {
 }
 import ./profile { Profile, Rider }
 import ./rig { Rig }
-import ./route { Direction, Meters, Route, ShortLimit, Stretch, is_short }
+import ./route { Direction, Meters, Route, Stretch }
 import ./setups { Setup }
 import ./trip { Crossing, is_too_hard }
 
@@ -50,8 +50,8 @@ pub spec fn slips_on(rig: Rig, stretch: Stretch) -> Bool {
 // This is for the whole route, since a chair can tip on a stretch of any length.
 pub fn Score.margin(self) -> Degrees { @closest_call.tipping.margin }
 
-pub fn Score.new(profile: Profile, setup: Setup, stretches: Route, short: ShortLimit?) -> Score {
-  require stretches.any(stretch => not is_short(stretch.length_m, short))
+pub fn Score.new(profile: Profile, setup: Setup, stretches: Route) -> Score {
+  require stretches.any(stretch => not stretch.is_short)
 
   claim identical(result.setup, setup)
   claim every margin: Degrees {
@@ -67,7 +67,7 @@ pub fn Score.new(profile: Profile, setup: Setup, stretches: Route, short: ShortL
 
   claim result.closest_call == closest_call(trip.ride(profile, setup, stretches))
 
-  spec others = trip.without_short(trip.ride(profile, setup, stretches), short)
+  spec others = trip.without_short(trip.ride(profile, setup, stretches))
   claim result.peak_effort == peak_effort(others)
   claim result.average_effort == average_effort(others)
   claim result.peak_hands == peak_hands(others)
@@ -97,7 +97,7 @@ pub fn Score.new(profile: Profile, setup: Setup, stretches: Route, short: ShortL
   slipping_stretches = crossings.count(crossing => crossing.slips())
   stretches_beyond_strength = trip.beyond_strength(crossings).size
 
-  judged = trip.without_short(crossings, short)
+  judged = trip.without_short(crossings)
   Score {
     setup,
     closest_call: closest,
@@ -124,13 +124,12 @@ pub proof fn short_stretches_are_left_out(
   setup: Setup,
   stretches: Route,
   others: Route,
-  short: ShortLimit?,
 ) {
-  require stretches.any(stretch => not is_short(stretch.length_m, short))
-  require identical(others, stretches.filter(stretch => not is_short(stretch.length_m, short)))
+  require stretches.any(stretch => not stretch.is_short)
+  require identical(others, stretches.filter(stretch => not stretch.is_short))
 
-  claim if Score(profile, setup, stretches, short) returns scored
-      and Score(profile, setup, others, none) returns plain {
+  claim if Score(profile, setup, stretches) returns scored
+      and Score(profile, setup, others) returns plain {
     scored.peak_effort == plain.peak_effort
       and scored.average_effort == plain.average_effort
       and scored.peak_hands == plain.peak_hands
@@ -139,15 +138,15 @@ pub proof fn short_stretches_are_left_out(
   if trip.ride(profile, setup, stretches) returns whole
       and trip.ride(profile, setup, others) returns rest {
     rig = Rig(profile, setup)
-    trip.others_line_up(whole, rig, profile.rider, stretches, short)
+    trip.others_line_up(whole, rig, profile.rider, stretches)
     trip.only_one_trip(
-      whole.filter(crossing => not is_short(crossing.length_m, short)),
+      whole.filter(crossing => not crossing.is_short),
       rest,
       rig,
       profile.rider,
       others,
     )
-    filter_all(rest, crossing => not is_short(crossing.length_m, none))
+    filter_all(rest, crossing => not crossing.is_short)
   }
 }
 

@@ -1,8 +1,9 @@
+import ./route { ShortLimit }
 import ./samples
 
 fn score_of(stretches: Route, short: ShortLimit? = none) -> Score {
   example = samples.example_profile()
-  Score(example, setups.available(example.chair)[0], stretches, short)
+  Score(example, setups.available(example.chair)[0], route.mark_short(stretches, short))
 }
 
 fn crossing_of(stretch: Stretch) -> Crossing {
@@ -47,7 +48,7 @@ test "the average effort rounds up" {
 test "on a level street, the average effort is the peak effort" {
   street = Stretch { ..samples.stretch(0.0, surface: :cobbles), length_m: 171.7 }
   example = samples.example_profile()
-  found = Score(example, each(setups.available(example.chair)), [street], none)
+  found = Score(example, each(setups.available(example.chair)), [street])
   expect found.average_effort == Percent(found.peak_effort)
 }
 

@@ -3,11 +3,11 @@
 import ./passage { Passage, overpowers }
 import ./profile { Profile, Rider }
 import ./rig { Rig }
-import ./route { Direction, Meters, ShortLimit, Stretch, is_short }
+import ./route { Direction, Meters, Stretch }
 import ./setups { Setup }
 
 // One stretch, both ways. A trip has one of these for each stretch, in route order.
-pub data Crossing { length_m: Meters, out: Passage, back: Passage }
+pub data Crossing { length_m: Meters, is_short: Bool, out: Passage, back: Passage }
 
 // One stretch, going one way. `at` is the stretch's position in the route.
 pub data Leg { at: Size, direction: Direction }
@@ -39,7 +39,10 @@ pub spec fn is_too_hard(rig: Rig, rider: Rider, stretch: Stretch, direction: Dir
 
 pub fn ride(profile: Profile, setup: Setup, stretches: [Stretch]) -> List<Crossing> {
   claim result.size == stretches.size
-  claim every at, stretch in stretches { identical(result[at].length_m, stretch.length_m) }
+  claim every at, stretch in stretches {
+    identical(result[at].length_m, stretch.length_m) and result[at].is_short == stretch.is_short
+  }
+
   claim every at, stretch in stretches {
     result[at].out == Passage(Rig(profile, setup), profile.rider, stretch.ground(:out))
       and result[at].back == Passage(Rig(profile, setup), profile.rider, stretch.ground(:back))
@@ -54,24 +57,23 @@ pub fn ride(profile: Profile, setup: Setup, stretches: [Stretch]) -> List<Crossi
   loaded = Rig(profile, setup)
   stretches.map(stretch => Crossing {
     length_m: stretch.length_m,
+    is_short: stretch.is_short,
     out: Passage(loaded, profile.rider, stretch.ground(:out)),
     back: Passage(loaded, profile.rider, stretch.ground(:back)),
   })
 }
 
-pub fn without_short(take crossings: List<Crossing>, short: ShortLimit?) -> List<Crossing> {
-  claim identical(
-    result,
-    (old crossings).filter(crossing => not is_short(crossing.length_m, short)),
-  )
+pub fn without_short(take crossings: List<Crossing>) -> List<Crossing> {
+  claim identical(result, (old crossings).filter(crossing => not crossing.is_short))
 
-  crossings.retain(crossing => not is_short(crossing.length_m, short))
+  crossings.retain(crossing => not crossing.is_short)
   crossings
 }
 
 pub spec fn is_crossing_of(crossing: Crossing, rig: Rig, rider: Rider, stretch: Stretch) -> Bool {
   opaque
   identical(crossing.length_m, stretch.length_m)
+    and crossing.is_short == stretch.is_short
     and crossing.out == Passage(rig, rider, stretch.ground(:out))
     and crossing.back == Passage(rig, rider, stretch.ground(:back))
 }
@@ -91,24 +93,18 @@ pub proof fn only_one_trip(
 }
 
 // Leaving the short stretches out of a trip gives the trip of a route without them.
-pub proof fn others_line_up(
-  crossings: [Crossing],
-  rig: Rig,
-  rider: Rider,
-  stretches: [Stretch],
-  short: ShortLimit?,
-) {
+pub proof fn others_line_up(crossings: [Crossing], rig: Rig, rider: Rider, stretches: [Stretch]) {
   require crossings.size == stretches.size
   require every at, stretch in stretches { is_crossing_of(crossings[at], rig, rider, stretch) }
 
-  spec kept = crossings.filter(crossing => not is_short(crossing.length_m, short))
-  spec others = stretches.filter(stretch => not is_short(stretch.length_m, short))
+  spec kept = crossings.filter(crossing => not crossing.is_short)
+  spec others = stretches.filter(stretch => not stretch.is_short)
   claim kept.size == others.size
     and every at, stretch in others { is_crossing_of(kept[at], rig, rider, stretch) }
 
   if stretches.size > 0 {
-    others_line_up(crossings[1..], rig, rider, stretches[1..], short)
-    prove identical(crossings[0].length_m, stretches[0].length_m)
+    others_line_up(crossings[1..], rig, rider, stretches[1..])
+    prove crossings[0].is_short == stretches[0].is_short
   }
 }
 
@@ -163,34 +159,28 @@ spec fn is_harder(crossings: [Crossing], at: Int, other: Int) -> Bool {
 
 // Returns the positions of the few stretches that take the most effort, hardest first, leaving out
 // the short ones. A tie goes to the earlier stretch.
-pub fn hardest(crossings: [Crossing], short: ShortLimit?) -> List<Size> {
-  claim result.size == min(crossings.count(crossing => not is_short(crossing.length_m, short)), 3)
-  claim every at in result {
-    at < crossings.size and not is_short(crossings[at].length_m, short)
-  }
+pub fn hardest(crossings: [Crossing]) -> List<Size> {
+  claim result.size == min(crossings.count(crossing => not crossing.is_short), 3)
+  claim every at in result { at < crossings.size and not crossings[at].is_short }
 
   claim every i in 1..result.size { is_harder(crossings, result[i - 1], result[i]) }
   claim every other in 0..crossings.size {
-    is_short(crossings[other].length_m, short)
+    crossings[other].is_short
       or result.has(other)
       or every at in result { is_harder(crossings, at, other) }
   }
 
   var positions = List<Size>()
   for at, crossing in crossings {
-    invariant every earlier in positions {
-      earlier < at and not is_short(crossings[earlier].length_m, short)
-    }
+    invariant every earlier in positions { earlier < at and not crossings[earlier].is_short }
 
     invariant every j in 0..positions.size {
       every i in 0..j { positions[i] < positions[j] }
     }
 
-    invariant every earlier in 0..at {
-      is_short(crossings[earlier].length_m, short) or positions.has(earlier)
-    }
+    invariant every earlier in 0..at { crossings[earlier].is_short or positions.has(earlier) }
 
-    if not is_short(crossing.length_m, short) { positions.push(at) }
+    if not crossing.is_short { positions.push(at) }
   }
 
   positions.sort_by(at => -crossings[at].effort())

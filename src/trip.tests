@@ -17,14 +17,15 @@ test "stretches beyond the rider's strength are all listed in route order, which
 }
 
 test "the three hardest stretches come hardest first, and a tie goes to the earlier one" {
-  expect hardest(ride_slopes([1.0, 6.0, -9.0, 2.0, -6.0, 6.0]), none) == [2, 1, 4]
-  expect hardest(ride_slopes([1.0, 6.0]), none) == [1, 0]
+  expect hardest(ride_slopes([1.0, 6.0, -9.0, 2.0, -6.0, 6.0])) == [2, 1, 4]
+  expect hardest(ride_slopes([1.0, 6.0])) == [1, 0]
 }
 
 test "the hardest stretches are picked from those that aren't short, even if that leaves two" {
   var crossings = ride_slopes([9.0, 1.0, -12.0, 6.0])
-  crossings[0].length_m = 2.0
-  crossings[2].length_m = 0.5
-  expect hardest(crossings, 2) == [3, 1]
-  expect hardest(crossings, 1.9) == [0, 3, 1]
+  crossings[2].is_short = true
+  expect hardest(crossings) == [0, 3, 1]
+
+  crossings[0].is_short = true
+  expect hardest(crossings) == [3, 1]
 }
