@@ -389,6 +389,8 @@ const short_slips: Str = embed "reports/short_slips.txt"
 const short_reorders: Str = embed "reports/short_reorders.txt"
 const short_garage_ramp: Str = embed "reports/short_garage_ramp.txt"
 const short_lap_load: Str = embed "reports/short_lap_load.txt"
+const short_pieces: Str = embed "reports/short_pieces.txt"
+const short_run_too_long: Str = embed "reports/short_run_too_long.txt"
 
 // Puts this row in the example's route, as its third stretch.
 fn add_to_route(row: Str) {
@@ -507,9 +509,28 @@ test "the margin on a short stretch breaks a tie" with scenarios {
   })
 }
 
-test "a route with only short stretches gives no advice" with scenarios {
+test "the whole report, with a hill that's written in short pieces" with scenarios {
+  with_tool(() => {
+    rows = "Flat,100,1,0,asphalt\n" + "Hill,5,10,0,cobbles\n".repeat(20)
+    expect run_on(rows, each("", "--short 5")) == CommandResult { stdout: short_pieces }
+  })
+}
+
+test "the whole report, with two stretches that are too long together" with scenarios {
   with_tool(() => {
     expect run_on("Driveway,2,2,-14,cobbles\nDoorway,1.5,1,0,smooth\n", "--short 2")
+      == CommandResult { stdout: short_run_too_long }
+  })
+}
+
+test "a route with only short stretches gives no advice" with scenarios {
+  with_tool(() => {
+    (rows, meters) = each(
+      ("Driveway,2,2,-14,cobbles\nDoorway,1.5,1,0,smooth\n", "3.5"),
+      ("Sill,0.1,8,0,smooth\nMat,0.2,0,0,smooth\n", "0.3"),
+    )
+
+    expect run_on(rows, "--short {meters}")
       == refusal("every stretch is short, so there's nothing to rank by")
   })
 }
