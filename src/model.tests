@@ -70,6 +70,15 @@ fn leg_of(me: Profile, setup: Setup, number: Int, stretch: Stretch, way: Str) ->
   }
 }
 
+// Walks both ways from a stretch, as far as the next ones that are over the limit.
+fn is_short(stretches: [Stretch], at: Int, short: Int) -> Bool {
+  lengths = stretches.map(stretch => 10 * whole(stretch.length_m))
+  var first = at, last = at
+  while first > 0 and lengths[first - 1] <= short { first -= 1 }
+  while last + 1 < lengths.size and lengths[last + 1] <= short { last += 1 }
+  lengths[first..last + 1].sum() <= short
+}
+
 fn every_trip(me: Profile, stretches: [Stretch], short: Int = 0) -> List<Trip> {
   var trips = List<Trip>()
   for axle in me.chair.axle_holes {
@@ -80,7 +89,7 @@ fn every_trip(me: Profile, stretches: [Stretch], short: Int = 0) -> List<Trip> {
       for at, stretch in stretches {
         for way in ["out", "back"] {
           leg = leg_of(me, Setup { axle, seat }, at + 1, stretch, way)
-          legs.push(Leg { ..leg, is_short: 10 * whole(leg.meters) <= short })
+          legs.push(Leg { ..leg, is_short: is_short(stretches, at, short) })
         }
       }
 

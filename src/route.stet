@@ -38,6 +38,18 @@ Stretch is csv.Csv { skip is_short }
 // Any setup would pass on an empty route.
 pub type Route = List<Stretch> where it.size > 0
 
+// A length has at most 17 digits, which start by the second place, so this holds every one of them.
+type ExactLength = Decimal(18)
+const units_per_tenth = ExactLength(0.1).units
+
+// The length as it's written, in ExactLength' units. Past 9 m it doesn't fit, and is over any
+// limit.
+fn Stretch.exact_length(self) -> Int {
+  claim result >= 0
+
+  ExactLength.from_float(@length_m, :ceiling)?.units else Int.max_value()
+}
+
 // A stretch of this many meters or less is short. With no limit, none is.
 pub fn mark_short(stretches: Route, short: ShortLimit?) -> Route {
   // Nothing else changes.
@@ -45,10 +57,29 @@ pub fn mark_short(stretches: Route, short: ShortLimit?) -> Route {
     identical(result[at], Stretch { ..stretch, is_short: result[at].is_short })
   }
 
+  claim if short is none {
+    every stretch in result { not stretch.is_short }
+  }
+
+  spec flags = result.map(stretch => stretch.is_short)
+  spec lengths = stretches.map(stretch => stretch.exact_length())
+  claim if short is some(limit) {
+    hides_nothing_longer(flags, lengths, limit.units * units_per_tenth)
+  }
+
   stretches.map(stretch => Stretch {
     ..stretch,
     is_short: short is some(limit) and stretch.length_m <= F64(limit),
   })
+}
+
+// No unbroken part that's longer than the limit is all marked.
+spec fn hides_nothing_longer(marks: [Bool], lengths: [Int], limit: Int) -> Bool {
+  marks.size <= lengths.size and every to in 0..=marks.size {
+    every from in 0..to {
+      (any at in from..to { not marks[at] }) or lengths[from..to].sum() <= limit
+    }
+  }
 }
 
 pub data InvalidRoute { message: Text }
