@@ -25,6 +25,7 @@ None.
     says so.
 15. No setup's least margin is ever shown as wider than it is on some stretch of my route, however
     short.
+16. No unbroken part of my route that's longer than `--short`'s limit is left out of the efforts.
 
 ## Other rules
 - "Either direction" is out and back, for all four ways of tipping. The default margin is 5 degrees.
@@ -65,4 +66,5 @@ None.
   one, and the line that asks to weigh again is always right under it. `--axle` and `--seat` don't
   change the section.
 - The peak forces at each hand leave out short stretches, as the efforts do.
-- A stretch's length isn't rounded to see if it's short, so 2.01 m isn't short with `--short 2`.
+- Lengths aren't rounded to see if they're short, alone or added up, so 2.01 m isn't short with
+  `--short 2`. Like any number in a route, a length is only read to 15 to 17 significant digits.

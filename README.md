@@ -144,6 +144,11 @@ A driveway that you clear with one push can set every setup's peak effort, and h
 tire you. With `--short METERS`, from 0.1 to 5 with at most one decimal place, a stretch of that
 length or less is short. It works with all the other options.
 
+Such stretches count together when they follow one another, so a hill that's written in small pieces
+still counts. If the whole unbroken run of them totals METERS or less, they're all short, and
+otherwise none is. Lengths add as decimals, so 0.1 and 0.2 make exactly 0.3. The route's last stretch
+doesn't adjoin its first.
+
 Short stretches are left out of the ranking's efforts and peak forces, and so of the order and the
 recommendation that go by those. They're also left out of a weigh-in's peak efforts, and of the
 hardest stretches, even if that leaves fewer than three. The average effort is over the other
@@ -200,6 +205,8 @@ Setups:
   with the nearest miss first. Setups that tie stay in the order they were tried.
 - The margin in a setup's row of the ranking or of a weigh-in, and the one that breaks a tie, is its
   least on any stretch, even a short one.
+- A stretch is short exactly when its whole run totals METERS or less, so no unbroken part of your
+  route that's longer is all short. Without `--short`, none is.
 - Short stretches never change a setup's peak effort, average effort or peak hand forces. Too hard
   and Slips count every stretch.
 - A route with only short stretches gets no advice.
@@ -253,8 +260,8 @@ the ends of the ranges.
 - That rounding never flatters a margin, a hand force, the grip that's used or the average effort.
 - How the average effort and the peak hand forces are worked out, and that setups are tried in the
   profile's order.
-- Which stretches count as short, the `(short)` mark and its line, and that the whole report is
-  unchanged when no stretch is short.
+- That the lengths in a run are added just as they're written, the `(short)` mark and its line, and
+  that the whole report is unchanged when no stretch is short.
 - The rest of what's printed: how names, numbers and tables are written, the other figures in tables,
   the closing lines, and which rows are in the ranking, the ruled-out setups, the stretch-by-stretch
   table and the hardest stretches. Whole reports are compared with a plain model's, on generated

@@ -24,8 +24,9 @@ data Options {
   axle: Text?,          // with --seat, the setup to follow stretch by stretch, in place of the best
   seat: Text?,          // the seat hole that goes with --axle
   weigh_in: cli.File?,  // a JSON file with four scales' readings, to find your center of mass
-  // leave stretches up to this long (0.1 to 5) out of the efforts and peak forces.
-  // They still count in every margin, and as too hard or slipping
+  // leave stretches up to this long (0.1 to 5) out of the efforts and peak forces,
+  // unless those in a row total more. They still count in every margin, and as
+  // too hard or slipping
   short: ShortLimit?,
 } where (axle is none) == (seat is none), "--axle and --seat go together"
 

@@ -38,19 +38,19 @@ Stretch is csv.Csv { skip is_short }
 // Any setup would pass on an empty route.
 pub type Route = List<Stretch> where it.size > 0
 
-// A length has at most 17 digits, which start by the second place, so this holds every one of them.
+// A float prints with at most 17 significant digits, so from 0.01 up, 18 places lose none of them.
 type ExactLength = Decimal(18)
 const units_per_tenth = ExactLength(0.1).units
 
-// The length as it's written, in ExactLength' units. Past 9 m it doesn't fit, and is over any
-// limit.
+// Returns an ExactLength's units. A length that's too long for one, above 9 m, is over any limit.
 fn Stretch.exact_length(self) -> Int {
   claim result >= 0
 
   ExactLength.from_float(@length_m, :ceiling)?.units else Int.max_value()
 }
 
-// A stretch of this many meters or less is short. With no limit, none is.
+// Stretches in a row that are each within the limit count together, and are short if their total is
+// within it too. With no limit, none is short.
 pub fn mark_short(stretches: Route, short: ShortLimit?) -> Route {
   // Nothing else changes.
   claim result.size == stretches.size and every at, stretch in stretches {
@@ -64,13 +64,39 @@ pub fn mark_short(stretches: Route, short: ShortLimit?) -> Route {
   spec flags = result.map(stretch => stretch.is_short)
   spec lengths = stretches.map(stretch => stretch.exact_length())
   claim if short is some(limit) {
+    marks_whole_runs(flags, lengths, limit.units * units_per_tenth)
+  }
+
+  claim if short is some(limit) {
     hides_nothing_longer(flags, lengths, limit.units * units_per_tenth)
   }
 
-  stretches.map(stretch => Stretch {
-    ..stretch,
-    is_short: short is some(limit) and stretch.length_m <= F64(limit),
-  })
+  marks = if short is some(limit) {
+    find_short(stretches.map(stretch => stretch.exact_length()), limit.units * units_per_tenth)
+  } else {
+    List.filled(stretches.size, false)
+  }
+
+  List.filled_by(stretches.size, at => Stretch { ..stretches[at], is_short: marks[at] })
+}
+
+// These lengths are each within the limit, and those on either side of them aren't.
+spec fn is_run(lengths: [Int], from: Int, to: Int, limit: Int) -> Bool {
+  0 <= from < to <= lengths.size
+    and (every at in from..to { lengths[at] <= limit })
+    and (from == 0 or lengths[from - 1] > limit)
+    and (to == lengths.size or lengths[to] > limit)
+}
+
+// As far as the marks go, a run is all marked if it totals the limit or less, or else not at all.
+spec fn marks_whole_runs(marks: [Bool], lengths: [Int], limit: Int) -> Bool {
+  every to in 0..=marks.size {
+    every from in 0..to {
+      if is_run(lengths, from, to, limit) {
+        every at in from..to { marks[at] == (lengths[from..to].sum() <= limit) }
+      }
+    }
+  }
 }
 
 // No unbroken part that's longer than the limit is all marked.
@@ -80,6 +106,49 @@ spec fn hides_nothing_longer(marks: [Bool], lengths: [Int], limit: Int) -> Bool 
       (any at in from..to { not marks[at] }) or lengths[from..to].sum() <= limit
     }
   }
+}
+
+proof fn part_is_no_longer(lengths: [Int], start: Int, from: Int, to: Int, end: Int) {
+  require every length in lengths { length >= 0 }
+  require 0 <= start <= from <= to <= end <= lengths.size
+  claim lengths[from..to].sum() <= lengths[start..end].sum()
+  prove lengths[start..end] == lengths[start..from] + lengths[from..to] + lengths[to..end]
+}
+
+// Returns whether each length is short.
+fn find_short(lengths: [Int], limit: Int) -> List<Bool> {
+  require every length in lengths { length >= 0 }
+
+  claim result.size == lengths.size
+  claim marks_whole_runs(result, lengths, limit)
+  claim hides_nothing_longer(result, lengths, limit)
+
+  var marks = List<Bool>()
+  while marks.size < lengths.size {
+    invariant marks.size <= lengths.size
+    invariant if 0 < marks.size < lengths.size {
+      lengths[marks.size - 1] > limit and not marks[marks.size - 1]
+    }
+
+    invariant marks_whole_runs(marks, lengths, limit)
+    invariant hides_nothing_longer(marks, lengths, limit)
+
+    start = marks.size
+    var end = start
+    while end < lengths.size and lengths[end] <= limit { end += 1 }
+    is_short = lengths[start..end].sum(length => i128(length)) <= limit
+    prove is_short == (lengths[start..end].sum() <= limit)
+    prove every to in start..=end {
+      every from in start..to { lengths[from..to].sum() <= lengths[start..end].sum() }
+    } by {
+      part_is_no_longer(lengths, start, from, to, end)
+    }
+
+    marks.grow_by(end - start, is_short)
+    if end < lengths.size { marks.push(false) }
+  }
+
+  marks
 }
 
 pub data InvalidRoute { message: Text }

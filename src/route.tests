@@ -264,11 +264,12 @@ type Centimeters = Int where 1 <= it <= 100
 type Pieces = List<Centimeters> where 1 <= it.size <= 12
 type Written = Decimal(2)
 
-test "a part of the route is short or not, whatever pieces it's written in" (pieces: Pieces) {
+test "a run is short or not by its total, whatever pieces it's written in" (pieces: Pieces) {
   lengths = pieces.map(cm => "{Written.units(cm)}").join(" ")
   for tenths in 1..=50 {
-    expect marks("100 {lengths} 100", ShortLimit.units(tenths))
-      == [false] + List.filled(pieces.size, pieces.sum() <= 10 * tenths) + [false]
+    runs = pieces.split_where(cm => cm > 10 * tenths)
+    expected = runs.map(run => List.filled(run.size, run.sum() <= 10 * tenths)).join([false])
+    expect marks("100 {lengths} 100", ShortLimit.units(tenths)) == [false] + expected + [false]
   }
 }
 

@@ -48,3 +48,9 @@ check_listing --weigh-in weigh-in.json
 grep -q '^  Weighed  *h8  *h8  *48.3 kg  *28.3 kg ' out
 check_listing --short 2
 [ "$(grep -c '^  [0-9]*\. street (short) ' out)" = 10000 ]
+
+# With every stretch 2 m long, they make one run of 40 km, and none is short.
+sed 's/^street,10,/street,2,/' route.csv > pieces.csv
+mv pieces.csv route.csv
+check_listing --short 2
+"$PROGRAM" profile.json route.csv | diff - out
