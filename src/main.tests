@@ -204,6 +204,44 @@ test "the whole report, with a center of mass and with quoted cells" with scenar
   })
 }
 
+const heading_with_commas: Str = embed "reports/heading_with_commas.txt"
+
+test "the whole report, with semicolons and a heading that's full of commas" with scenarios {
+  with_tool(() => {
+    listing = "notes (holes, curbs, cars, works, cafes, steps, poles)"
+    write_file(
+      "route.csv",
+      """
+        name;length_m;slope_pct;tilt_pct;surface;{each("notes", listing, "\"{listing}\"")}
+        Rua da Prata;220;1,5;2;calcada;
+        Largo da Sé;35;6,5;-6;cobbles;
+
+        """,
+    )
+    expect run_command("me.json route.csv") == CommandResult { stdout: heading_with_commas }
+  })
+}
+
+const heading_with_semicolons: Str = embed "reports/heading_with_semicolons.txt"
+
+test "the whole report, with commas and notes that are full of semicolons" with scenarios {
+  with_tool(() => {
+    write_file("me.json", json.encode(with_lap_load(6.0)))
+    heading = each("notes", "notes (holes; curbs; cars; works; cafes; steps)")
+    write_file(
+      "route.csv",
+      """
+        name,length_m,slope_pct,tilt_pct,surface,{heading}
+        Rua da Prata,220,1.5,2,calcada,holes; cars
+        Largo da Sé,35,6.5,-6,cobbles,curbs; steps
+
+        """,
+    )
+    expect run_command("me.json route.csv --margin 6.5")
+      == CommandResult { stdout: heading_with_semicolons }
+  })
+}
+
 test "the whole report, with all three warnings" with scenarios {
   with_tool(() => {
     var me = two_setups()
