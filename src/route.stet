@@ -173,23 +173,38 @@ spec fn are_on_one_line(rows: [List<List<u8>>]) -> Bool {
 const separators: List<csv.Separator> = [',', ';', '\t', '|']
 
 pub fn parse(text: Str) -> Route {
-  // No row is hidden inside another's cell, and none is skipped unless it's blank.
-  spec guessed = csv.guess_separator(text)
-  claim if succeeds { are_on_one_line(written_rows(text, guessed)) }
+  // A route is only refused if no separator makes it a correct one.
+  claim if fails {
+    every separator in separators { not (parse_with(text, separator) returns _) }
+  }
+
   claim if succeeds {
-    filled_rows(text, guessed) <= result.size < written_rows(text, guessed).size
+    any separator in separators {
+      parse_with(text, separator) returns stretches and identical(stretches, result)
+    }
+  }
+
+  parse_with(text, csv.guess_separator(text)) catch mistake {
+    // A cell that spans lines may be the real cause, and may have misled the guess too.
+    for possible in separators { refuse_cells_spanning_lines(text, possible) }
+    fail mistake
+  }
+}
+
+fn parse_with(text: Str, separator: csv.Separator) -> Route {
+  // No row is hidden inside another's cell, and none is skipped unless it's blank.
+  claim if succeeds { are_on_one_line(written_rows(text, separator)) }
+  claim if succeeds {
+    filled_rows(text, separator) <= result.size < written_rows(text, separator).size
   }
 
   // A Portuguese spreadsheet saves 2,5 for 2.5, and puts semicolons between the cells.
-  separator = csv.guess_separator(text)
   options = csv.RecordOptions {
     trim_cells: true,
     decimal_mark: if separator == ';' { :comma } else { :point },
   }
 
   stretches = csv.decode<Stretch>(text, separator, options) catch e {
-    // A cell that spans lines may be the real cause, and may have misled the guess too.
-    for possible in separators { refuse_cells_spanning_lines(text, possible) }
     fail InvalidRoute { message: "{e}" }
   }
 

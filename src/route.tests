@@ -202,6 +202,48 @@ test "a note on one line may look like a row" {
   expect parse("{header.trim()},notes\nSé,35,6.5,-2,cobbles,\"a, b, c, d, gravel\"\n") == [hill]
 }
 
+table Separator | text: Str {
+  comma         | ","
+  semicolon     | ";"
+  tab           | "\t"
+  bar           | "|"
+}
+
+// A note lists this many words. In a heading, they may be the names of the route's own columns.
+type WordCount = Int where 0 <= it <= 12
+data Note { words: WordCount, between: Separator, is_quoted: Bool }
+
+fn Note.cell(self, word: fn(Int) -> Text, separator: Separator) -> Text {
+  text = List.filled_by(@words, word).join(@between.text)
+  if @is_quoted or @between == separator { "\"{text}\"" } else { text }
+}
+
+type Column = Int where 0 <= it <= 5
+type Cells = List<Note> where 1 <= it.size <= 4
+data Layout { separator: Separator, first: Column, heading: Note, cells: Cells }
+
+// Every row is `hill`, but for its slope, and has a note. The heading's first word is "notes".
+fn Layout.write(self, slope: Str, heading_word: fn(Int) -> Text) -> Text {
+  heading = @heading.cell(at => if at == 0 { "notes" } else { heading_word(at) }, @separator)
+  grade = if @separator is :semicolon { slope.replace(".", ",") } else { Text(slope) }
+  rows: List<List<Text>> = [column_names[..5] + [heading]]
+    + @cells.map(note => ["Sé", "35", grade, "-2", "cobbles", note.cell(_ => "cars", @separator)])
+  rows.map(row => "{line_of(row, @first, @separator.text)}\n").join("")
+}
+
+test "separators in an unused column never change a correct route" (layout: Layout) {
+  expected = List.filled(layout.cells.size, hill)
+  expect parse(layout.write("6.5", _ => "curbs")) == expected
+  expect parse(layout.write("6.5", at => column_names[(at - 1) % 6])) == expected
+}
+
+test "separators in an unused column never change what's said of a mistake" (layout: Layout) {
+  text = layout.write("71", _ => "curbs")
+  expect complaint(text) == "slope_pct: must be from -70 to 70 percent, on line 2"
+  expect complaint(text.replace("tilt_pct", "camber")).starts_with("tilt_pct: there's no column")
+  expect complaint(layout.write("\"6\n\"", _ => "curbs")) == spans_lines(2)
+}
+
 test "the line of a cell that spans lines counts the header and blank lines" {
   expect complaint("{header.trim()},\"note\n\"\nLargo,50,2,1,asphalt,tram\n") == spans_lines(1)
 
