@@ -1,7 +1,10 @@
 # Notes
 
 ## Open questions
-None.
+- What should happen to a file that's a correct route with either of two separators? That takes a
+  whole second route, header and all, in an unused column, and the file can't show which was meant.
+  An unused column mustn't get a route refused, so it's read with the separator that the CSV library
+  guesses from its counts of cells.
 
 ## Rules that must always hold
 1. I'm only offered mounting holes that my chair really has, and every setup that it has is tried.
@@ -52,6 +55,8 @@ None.
   than 100 mm behind the casters, a handrim larger than its wheel, or a bag below the floor.
 - A route needs at least one stretch. Columns that it doesn't use are ignored, but no two columns may
   have one name.
+- A route is accepted if it's correct with commas, semicolons, tabs or bars between its cells. If it's
+  correct with none, the mistake is given for the one that finds most of its columns in the header.
 - No cell of a route may hold a line break (LF, CRLF or a bare CR), even at its start or end, in the
   header or in a column that isn't used. The refusal gives the file's line where the first such cell
   begins, counting the header and blank lines. A file with another mistake too may be refused for

@@ -110,6 +110,7 @@ can change them by less than 2 kg.
 
 Copy [examples/route.csv](examples/route.csv), whose numbers are made up, and write a row for each
 stretch as you meet it on the way out. A file with semicolons and decimal commas works too.
+Columns of your own are ignored, and their headings and cells may hold the other separators.
 
 Keep each cell on one line. A route is refused if any cell spans lines, even a note in a column of
 your own, because stray quotes could hide a stretch there. On one line, a quoted cell may hold
@@ -231,6 +232,7 @@ Your files:
 - A profile is refused if it has two holes of a kind with one name, a seat hole that lists an axle
   hole you don't have, an axle less than 100 mm behind the casters, a handrim larger than its wheel,
   or a bag below the floor.
+- A route is only refused if it can't be read with any of commas, semicolons, tabs or bars.
 - A route is refused if a cell spans lines. Otherwise, it has at least as many stretches as it has
   rows below the header that aren't blank.
 - A weigh-in is refused if your chair has no such setup, if what's worked out is implausible, or if
@@ -269,7 +271,7 @@ the ends of the ranges.
 - How a weigh-in's angle is turned from degrees into a slope, and how its figures are rounded. The
   rider that's worked out is also put back in the calculated chair, to see that it gives the
   readings, and the plain model finds the rider by search.
-- The rest of reading the files and the command line, such as guessing the route's separator, giving
+- The rest of reading the files and the command line, such as what an unused column may hold, giving
   each stretch its own row's values, and refusing a misspelled field, so that `"bag"` can't hide
   your bags.
 - The messages about mistakes, and that files and options without mistakes are accepted.

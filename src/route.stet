@@ -184,11 +184,31 @@ pub fn parse(text: Str) -> Route {
     }
   }
 
-  parse_with(text, csv.guess_separator(text)) catch mistake {
+  parse_with(text, likeliest_separator(text)) catch mistake {
+    // An unused column's heading can list the route's columns too, with another separator.
+    for other in separators {
+      return parse_with(text, other) catch _ { continue }
+    }
+
     // A cell that spans lines may be the real cause, and may have misled the guess too.
     for possible in separators { refuse_cells_spanning_lines(text, possible) }
     fail mistake
   }
+}
+
+// The library's guess only counts cells, which a list in a note can mislead, so it only breaks
+// ties.
+fn likeliest_separator(text: Str) -> csv.Separator {
+  guessed = csv.guess_separator(text)
+  separators.max_by(separator => (columns_found(text, separator), separator == guessed))
+    else panic("there are four")
+}
+
+// How many of the route's columns the header has, if it's split at this separator.
+fn columns_found(text: Str, separator: csv.Separator) -> Int {
+  var reader = csv.reader(text, separator)
+  _ = reader.next() catch _ { return 0 }
+  csv.column_names<Stretch>().count(name => reader.row.any(heading => heading.trim() == name))
 }
 
 fn parse_with(text: Str, separator: csv.Separator) -> Route {

@@ -244,6 +244,12 @@ test "separators in an unused column never change what's said of a mistake" (lay
   expect complaint(layout.write("\"6\n\"", _ => "curbs")) == spans_lines(2)
 }
 
+test "a file that's a correct route with either of two separators is read with the guessed one" {
+  text = "{header.trim()},;{header.replace(",", ";")}Sé,35,6.5,-2,cobbles,;Bica;10;1;0;smooth\n"
+  expect parse_with(text, ',') == [hill] and parse_with(text, ';')[0].name == "Bica"
+  expect parse(text) == parse_with(text, csv.guess_separator(text))
+}
+
 test "the line of a cell that spans lines counts the header and blank lines" {
   expect complaint("{header.trim()},\"note\n\"\nLargo,50,2,1,asphalt,tram\n") == spans_lines(1)
 
