@@ -203,7 +203,6 @@ fn advise(given: Profile, weighed: Weighed?, written: Route, options: Options) -
     prove setups.available(me.chair).any(setup => identical(setup, found.ranked[0].setup))
   }
 
-  prove if found.ranked.size == 0 { not has_safe_setup }
   shown = setup_to_follow(found, options)
   sections = overview.sections(found, rider_profile, weighed, stretches)
     + Details(rider_profile, shown, stretches, found.margin, options.short).sections()

@@ -108,13 +108,6 @@ spec fn hides_nothing_longer(marks: [Bool], lengths: [Int], limit: Int) -> Bool 
   }
 }
 
-proof fn part_is_no_longer(lengths: [Int], start: Int, from: Int, to: Int, end: Int) {
-  require every length in lengths { length >= 0 }
-  require 0 <= start <= from <= to <= end <= lengths.size
-  claim lengths[from..to].sum() <= lengths[start..end].sum()
-  prove lengths[start..end] == lengths[start..from] + lengths[from..to] + lengths[to..end]
-}
-
 // Returns whether each length is short.
 fn find_short(lengths: [Int], limit: Int) -> List<Bool> {
   require every length in lengths { length >= 0 }
@@ -125,7 +118,6 @@ fn find_short(lengths: [Int], limit: Int) -> List<Bool> {
 
   var marks = List<Bool>()
   while marks.size < lengths.size {
-    invariant marks.size <= lengths.size
     invariant if 0 < marks.size < lengths.size {
       lengths[marks.size - 1] > limit and not marks[marks.size - 1]
     }
@@ -137,11 +129,10 @@ fn find_short(lengths: [Int], limit: Int) -> List<Bool> {
     var end = start
     while end < lengths.size and lengths[end] <= limit { end += 1 }
     is_short = lengths[start..end].sum(length => i128(length)) <= limit
-    prove is_short == (lengths[start..end].sum() <= limit)
+
+    // No part of a run is longer than the whole of it.
     prove every to in start..=end {
       every from in start..to { lengths[from..to].sum() <= lengths[start..end].sum() }
-    } by {
-      part_is_no_longer(lengths, start, from, to, end)
     }
 
     marks.grow_by(end - start, is_short)

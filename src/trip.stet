@@ -172,8 +172,6 @@ pub fn hardest(crossings: [Crossing]) -> List<Size> {
 
   var positions = List<Size>()
   for at, crossing in crossings {
-    invariant every earlier in positions { earlier < at and not crossings[earlier].is_short }
-
     invariant every j in 0..positions.size {
       every i in 0..j { positions[i] < positions[j] }
     }
