@@ -232,7 +232,8 @@ Your files:
 - A profile is refused if it has two holes of a kind with one name, a seat hole that lists an axle
   hole you don't have, an axle less than 100 mm behind the casters, a handrim larger than its wheel,
   or a bag below the floor.
-- A route is only refused if it can't be read with any of commas, semicolons, tabs or bars.
+- A route is never refused for a wrong guess at its separator. If it would be accepted with commas,
+  semicolons, tabs or bars, it is.
 - A route is refused if a cell spans lines. Otherwise, it has at least as many stretches as it has
   rows below the header that aren't blank.
 - A weigh-in is refused if your chair has no such setup, if what's worked out is implausible, or if
@@ -262,8 +263,8 @@ the ends of the ranges.
 - That rounding never flatters a margin, a hand force, the grip that's used or the average effort.
 - How the average effort and the peak hand forces are worked out, and that setups are tried in the
   profile's order.
-- That the lengths in a run are added just as they're written, the `(short)` mark and its line, and
-  that the whole report is unchanged when no stretch is short.
+- That the lengths which are added up in a run are just those that you wrote, the `(short)` mark and
+  its line, and that the whole report is unchanged when no stretch is short.
 - The rest of what's printed: how names, numbers and tables are written, the other figures in tables,
   the closing lines, and which rows are in the ranking, the ruled-out setups, the stretch-by-stretch
   table and the hardest stretches. Whole reports are compared with a plain model's, on generated
