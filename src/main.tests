@@ -17,10 +17,23 @@ fn with_tool(scene: fn()) {
   scenarios.run(main, autostart: false, files: files, scene)
 }
 
-// Runs the example profile on a route with these rows.
+fn write_profile(me: Profile) { write_file("me.json", json.encode(me)) }
+
+fn write_route(rows: Str) {
+  write_file("route.csv", "name,length_m,slope_pct,tilt_pct,surface\n{rows}")
+}
+
+// Replaces the route with these rows, and runs on it.
 fn run_on(rows: Str, options: Str = "") -> CommandResult {
-  write_file("other.csv", "name,length_m,slope_pct,tilt_pct,surface\n{rows}")
-  run_command("me.json other.csv {options}")
+  write_route(rows)
+  run_command("me.json route.csv {options}")
+}
+
+// The example rider, with a center of mass this far forward and at the typical height.
+fn centered_at(forward_mm: F64) -> Profile {
+  var me = samples.example_profile()
+  me.rider.center = Center { forward_mm, up_mm: 250.0 }
+  me
 }
 
 fn refusal(message: Str) -> CommandResult {
@@ -102,8 +115,7 @@ test "the labels go by --margin, as the ranking does" with scenarios {
 
 test "the report only mentions a typical center of mass when it used one" with scenarios {
   with_tool(() => {
-    center = `"kg": 64, "center": {"forward_mm": 150, "up_mm": 250},`
-    write_file("me.json", samples.profile_json.replace(`"kg": 64,`, center))
+    write_profile(centered_at(150.0))
     report = run_command("me.json route.csv").stdout
     expect report.starts_with("Recommended: axle A3, seat low")
     expect not report.contains("typical")
@@ -129,8 +141,7 @@ test "with nothing recommended, only the last line mentions the center of mass" 
 
 test "a center of mass that's given isn't warned of, even if it's the typical one" with scenarios {
   with_tool(() => {
-    center = `"kg": 64, "center": {"forward_mm": 210, "up_mm": 250},`
-    write_file("me.json", samples.profile_json.replace(`"kg": 64,`, center))
+    write_profile(centered_at(210.0))
     expect run_command("me.json route.csv").stdout.lines()
       == example_report.lines().filter(line => not line.contains("typical adult's"))
   })
@@ -139,12 +150,13 @@ test "a center of mass that's given isn't warned of, even if it's the typical on
 test "a name can't send control characters to the terminal" with scenarios {
   with_tool(() => {
     write_file("me.json", samples.profile_json.replace(`"high"`, `"\u001b[2J"`))
-    expect not run_on("\u{1b}[2J,50,12,0,wet_calcada").stdout.contains("\u{1b}")
 
-    // Here that seat is the one that's recommended, so its name is in the verdict and the titles.
+    // That seat is the one that's recommended, so its name is in the verdict and the titles.
     report = run_command("me.json route.csv").stdout
     expect report.starts_with("Recommended: axle A4, seat \u{fffd}[2J\n")
     expect not report.contains("\u{1b}")
+
+    expect not run_on("\u{1b}[2J,50,12,0,wet_calcada").stdout.contains("\u{1b}")
   })
 }
 
@@ -153,7 +165,7 @@ test "a mistake names its file, and gives no advice" with scenarios {
     expect run_command("nobody.json route.csv") == refusal("nobody.json: no such file or folder")
     expect run_command("me.json nowhere.csv") == refusal("nowhere.csv: no such file or folder")
     expect run_command("route.csv me.json") == refusal("route.csv: line 1: this isn't valid JSON")
-    expect run_on("") == refusal("other.csv: the route has no stretches")
+    expect run_on("") == refusal("route.csv: the route has no stretches")
     expect run_command("me.json route.csv --margin 5.55")
       == refusal("--margin has to be a number with at most 1 decimal places (see --help)")
     expect run_command("me.json route.csv --margin 90.1")
@@ -194,7 +206,7 @@ test "the whole report, with a center of mass and with quoted cells" with scenar
   with_tool(() => {
     var me = two_setups()
     me.rider.center = Center { forward_mm: 210.0, up_mm: 250.0 }
-    write_file("me.json", json.encode(me))
+    write_profile(me)
     rows = [
       `"Rua da Sé, top",60,6,2,calcada,"cobbles, gravel, 10, 12, kerb 4"""`,
       `Largo,40,-2,1,asphalt,""""`,
@@ -226,7 +238,7 @@ const heading_with_semicolons: Str = embed "reports/heading_with_semicolons.txt"
 
 test "the whole report, with commas and notes that are full of semicolons" with scenarios {
   with_tool(() => {
-    write_file("me.json", json.encode(with_lap_load(6.0)))
+    write_profile(with_lap_load(6.0))
     heading = each("notes", "notes (holes; curbs; cars; works; cafes; steps)")
     write_file(
       "route.csv",
@@ -245,8 +257,8 @@ test "the whole report, with commas and notes that are full of semicolons" with 
 test "the whole report, with all three warnings" with scenarios {
   with_tool(() => {
     var me = two_setups()
-    me.rider.push_n = strength((45, 50))
-    write_file("me.json", json.encode(me))
+    me.rider.push_n = HandStrength { left: 45, right: 50 }
+    write_profile(me)
     expect run_on("Largo,40,1,1,smooth\nBica,70,14,3,wet_calcada\n")
       == CommandResult { stdout: three_warnings }
   })
@@ -254,7 +266,7 @@ test "the whole report, with all three warnings" with scenarios {
 
 test "the whole report, following a setup that's ruled out" with scenarios {
   with_tool(() => {
-    write_file("me.json", json.encode(two_setups()))
+    write_profile(two_setups())
     expect run_on("Rua da Prata,120,12,2,asphalt\n", "--axle A4 --seat high")
       == CommandResult { stdout: ruled_out_followed }
   })
@@ -262,7 +274,7 @@ test "the whole report, following a setup that's ruled out" with scenarios {
 
 test "the whole report, with nothing to recommend" with scenarios {
   with_tool(() => {
-    write_file("me.json", json.encode(two_setups()))
+    write_profile(two_setups())
     expect run_on("Beco,50,30,1,calcada\n")
       == CommandResult { exit_code: 1, stdout: none_recommended }
   })
@@ -297,7 +309,7 @@ test "after a weigh-in, the figures are those of a profile with the weighed ride
     var me = samples.example_profile()
     me.rider.kg = 64.5
     me.rider.center = Center { forward_mm: 178.054264, left_mm: 5.767442, up_mm: 271.004145 }
-    write_file("me.json", json.encode(me))
+    write_profile(me)
     var sections = report.stdout.split_text("\n\n").list()
     expect sections.remove(1).starts_with("Weigh-in: ")
     expect CommandResult { ..report, stdout: sections.join("\n\n") }
@@ -308,10 +320,7 @@ test "after a weigh-in, the figures are those of a profile with the weighed ride
 test "after a weigh-in, only a typical height is warned of" with scenarios {
   with_tool(() => {
     (has_angle, has_center) = (each(false, true), each(false, true))
-    if has_center {
-      center = `"kg": 64, "center": {"forward_mm": 210, "up_mm": 250},`
-      write_file("me.json", samples.profile_json.replace(`"kg": 64,`, center))
-    }
+    if has_center { write_profile(centered_at(210.0)) }
 
     source = weigh_in_json("A2", "24.6 23.7 14.4 13.9", if has_angle { "24.8" } else { "" })
     report = run_weighed(source, each("", "--axle A5 --seat high")).stdout
@@ -351,11 +360,6 @@ const weighed_with_center: Str = embed "reports/weighed_with_center.txt"
 const weighed_none_recommended: Str = embed "reports/weighed_none_recommended.txt"
 const weighed_is_recommended: Str = embed "reports/weighed_is_recommended.txt"
 
-fn write_inputs(me: Profile, rows: Str) {
-  write_file("me.json", json.encode(me))
-  write_file("route.csv", "name,length_m,slope_pct,tilt_pct,surface\n{rows}")
-}
-
 test "the example's weigh-in gives the report that's kept beside it" with scenarios {
   with_tool(() => {
     expect run_weighed(samples.weigh_in_json) == CommandResult { stdout: weighed_report }
@@ -365,8 +369,9 @@ test "the example's weigh-in gives the report that's kept beside it" with scenar
 test "the whole report, after a weigh-in with a typical height" with scenarios {
   with_tool(() => {
     var me = two_setups()
-    me.rider.push_n = strength((45, 50))
-    write_inputs(me, "Largo,40,1,1,smooth\nBica,70,11,3,calcada\n")
+    me.rider.push_n = HandStrength { left: 45, right: 50 }
+    write_profile(me)
+    write_route("Largo,40,1,1,smooth\nBica,70,11,3,calcada\n")
     expect run_weighed(weigh_in_json("A4", "27.7 27.7 11.3 11.4"))
       == CommandResult { stdout: weighed_typical_height }
   })
@@ -385,7 +390,8 @@ test "the whole report, after a weigh-in with the profile's height" with scenari
       Bag { kg: 5.0, forward_mm: -120.0, up_mm: 200.0 },
       Bag { kg: 2.0, forward_mm: 300.0, up_mm: 80.0, left_mm: 60.0 },
     ]
-    write_inputs(me, "Rua da Prata,120,-10,2,asphalt\n")
+    write_profile(me)
+    write_route("Rua da Prata,120,-10,2,asphalt\n")
     source = weigh_in_json("A5", "27.6 30.2 7.7 8.6", seat: "front")
     expect run_weighed(source, "--margin 6 --axle A1 --seat back")
       == CommandResult { stdout: weighed_with_center }
@@ -394,7 +400,8 @@ test "the whole report, after a weigh-in with the profile's height" with scenari
 
 test "the whole report, after a weigh-in with nothing to recommend" with scenarios {
   with_tool(() => {
-    write_inputs(two_setups(), "Beco,50,22,1,calcada\n")
+    write_profile(two_setups())
+    write_route("Beco,50,22,1,calcada\n")
     expect run_weighed(weigh_in_json("A2", "24.0 24.1 14.0 13.9"))
       == CommandResult { exit_code: 1, stdout: weighed_none_recommended }
   })
@@ -405,7 +412,8 @@ test "the whole report, after a weigh-in in the setup that's recommended" with s
     var me = two_setups()
     me.rider.center = Center { forward_mm: 150.0, up_mm: 320.0, left_mm: -30.0 }
     me.bags = []
-    write_inputs(me, "Rua da Sé,60,8,-2,concrete\n")
+    write_profile(me)
+    write_route("Rua da Sé,60,8,-2,concrete\n")
     expect run_weighed(weigh_in_json("A4", "25.3 25.3 12.6 12.6", "23"))
       == CommandResult { stdout: weighed_is_recommended }
   })
@@ -455,10 +463,11 @@ test "the whole report, after a weigh-in with a short stretch that's too hard" w
 test "the whole report, following a setup that slips on a short stretch" with scenarios {
   with_tool(() => {
     var me = samples.example_profile()
-    me.rider.push_n = strength((110, 120))
-    me.rider.brake_n = strength((110, 120))
+    me.rider.push_n = HandStrength { left: 110, right: 120 }
+    me.rider.brake_n = HandStrength { left: 110, right: 120 }
     me.rider.center = Center { forward_mm: 215.0, up_mm: 245.0 }
-    write_inputs(me, """
+    write_profile(me)
+    write_route("""
       Wet gutter,0.5,0,-20,wet_calcada
       Rua do Carmo,150,-15,1,asphalt
       Doorway,5,2,1,smooth
@@ -473,10 +482,11 @@ test "the whole report, where leaving out a short stretch changes the order" wit
   with_tool(() => {
     var me = samples.example_profile()
     me.chair.axle_holes.truncate(3)
-    me.rider.push_n = strength((90, 100))
-    me.rider.brake_n = strength((90, 40))
+    me.rider.push_n = HandStrength { left: 90, right: 100 }
+    me.rider.brake_n = HandStrength { left: 90, right: 40 }
     me.rider.center = Center { forward_mm: 170.0, up_mm: 250.0 }
-    write_inputs(me, """
+    write_profile(me)
+    write_route("""
       Rua Augusta,200,3,0,calcada
       Driveway,3,4,-5,cobbles
       Rua da Madalena,120,5,-1,asphalt
@@ -538,11 +548,9 @@ test "the margin on a short stretch breaks a tie" with scenarios {
     me.chair.seat_holes[1].only_with_axles = ["A2"]
     me.rider.push_n = HandStrength { left: 2000, right: 2000 }
     me.rider.brake_n = none
-    write_inputs(me, "Rua,100,0,0,smooth\n")
-    expect run_command("me.json route.csv").stdout.starts_with("Recommended: axle A2, seat high\n")
-
-    write_inputs(me, "Rua,100,0,0,smooth\nGutter,1,0,20,concrete\n")
-    expect run_command("me.json route.csv --short 1").stdout
+    write_profile(me)
+    expect run_on("Rua,100,0,0,smooth\n").stdout.starts_with("Recommended: axle A2, seat high\n")
+    expect run_on("Rua,100,0,0,smooth\nGutter,1,0,20,concrete\n", "--short 1").stdout
       .starts_with("Recommended: axle A3, seat low\n")
   })
 }
@@ -609,7 +617,8 @@ const weighed_lap_load: Str = embed "reports/weighed_lap_load.txt"
 test "a setup that only the shopping holds down is warned of, whichever is followed"
     with scenarios {
   with_tool(() => {
-    write_inputs(with_lap_load(25.0), "Flat,100,1,0,asphalt\n")
+    write_profile(with_lap_load(25.0))
+    write_route("Flat,100,1,0,asphalt\n")
     source = weigh_in_json("A1", "30.8 30.8 7.3 7.2", "14.0")
     expect run_weighed(source) == CommandResult { stdout: weighed_lap_load }
 
@@ -629,7 +638,8 @@ const gutter_and_ramp = """
 test "the warning about bags counts a short stretch, and has its place among the others"
     with scenarios {
   with_tool(() => {
-    write_inputs(with_lap_load(15.0), gutter_and_ramp)
+    write_profile(with_lap_load(15.0))
+    write_route(gutter_and_ramp)
     report = run_command("me.json route.csv --short 2").stdout
     expect report.cut_text("\n\n").0 == """
       Recommended: axle A4, seat high
@@ -648,7 +658,8 @@ test "without the bags, missing the margin by a tenth is warned of, and meeting 
     with scenarios {
   with_tool(() => {
     // Without the bag, axle A5 has 7.3° on the way back.
-    write_inputs(with_lap_load(15.0), "Rua,100,-6,0,asphalt\n")
+    write_profile(with_lap_load(15.0))
+    write_route("Rua,100,-6,0,asphalt\n")
     (margin, warning) = each(("7.3", ""), ("7.4", "{bags_warning("7.3")}\n"))
     report = run_command("me.json route.csv --margin {margin}").stdout
     expect report.starts_with("Recommended: axle A5, seat high\n{warning}{center_warning}\n\n")
@@ -786,7 +797,8 @@ fn expect_report_as_modeled(
 
   rows =
     stretches.map(it => "{it.name},{it.length_m},{it.slope_pct},{it.tilt_pct},{it.surface.name}\n")
-  write_inputs(me, rows.join(""))
+  write_profile(me)
+  write_route(rows.join(""))
   ran = if taken is some(model.WeighIn { setup, kg, angle }) {
     (readings, degrees) = (kg.map(it => "{it}").join(" "), angle.map(it => "{it}") else "")
     run_weighed(

@@ -15,6 +15,12 @@ test "the example is read" {
   expect profile.bags == [Bag { kg: 3.0, forward_mm: -110.0, up_mm: 220.0 }]
 }
 
+test "a center of mass is in the middle unless it has left_mm" {
+  center = `"kg": 64, "center": {"forward_mm": 150, "up_mm": 250},`
+  expect parse(example.replace(`"kg": 64,`, center)).rider.center
+    == Center { forward_mm: 150.0, up_mm: 250.0, left_mm: 0.0 }
+}
+
 test "a number that's missing, misspelled or in the wrong unit is pointed out" {
   expect complaint(`: 600`, `: 24`) == `"chair.wheel_diameter_mm": must be from 200 to 2000 mm`
   expect complaint(`"kg": 64`, `"kg": 64000`) == `"rider.kg": must be from 5 to 500 kg`
