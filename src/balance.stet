@@ -3,8 +3,8 @@
 // The axes are the chair's own: forward, left, and up from the pavement. Lengths are in
 // millimeters, forces in newtons, and nothing is rounded.
 
+import ./pavement { Ground }
 import ./rig { Point, Rig }
-import ./route { Ground }
 
 const newtons_per_kg = 9.80665
 

@@ -1,4 +1,4 @@
-import ./route { Surface }
+import ./pavement { Surface }
 
 const plain_rig = Rig {
   kg: 100.0,

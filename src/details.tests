@@ -1,5 +1,6 @@
+import ./pavement { Surface }
 import ./profile { HandStrength }
-import ./route { Route, Surface }
+import ./route { Route }
 import ./samples { rows_of }
 
 fn details_of(stretches: [Stretch], short: ShortLimit? = none) -> Details {

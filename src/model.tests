@@ -5,9 +5,10 @@
 // padding.
 
 import ./balance
+import ./pavement { Ground }
 import ./profile { Center, Newtons, Profile }
 import ./rig { Rig }
-import ./route { Ground, Stretch }
+import ./route { Stretch }
 import ./setups { Setup }
 
 // One stretch, going one way. Margins and forces are in tenths.

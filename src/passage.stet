@@ -4,9 +4,9 @@
 // it. Margins round down, and forces, effort and grip round up.
 
 import ./balance { Balance, Margins }
+import ./pavement { Ground }
 import ./profile { Newtons, Rider, Strength }
 import ./rig { Rig }
-import ./route { Ground }
 
 pub type Degrees = Decimal(1)
 pub type Lean = backward | forward | left | right

@@ -1,5 +1,5 @@
+import ./pavement { Surface }
 import ./profile { HandStrength }
-import ./route { Surface }
 import ./samples
 import ./setups
 

@@ -1,7 +1,8 @@
 import ./balance
+import ./pavement { Ground, Surface }
 import ./profile { AxleHole, Bag, SeatHole }
 import ./rig { Rig }
-import ./route { Ground, Stretch, Surface }
+import ./route { Stretch }
 import ./samples
 
 fn names(scores: [Score]) -> Text {

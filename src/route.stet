@@ -1,24 +1,9 @@
 // The route, as a CSV file with a row for each stretch describes it.
 
 import csv
+import ./pavement { Grade, Ground, Surface }
 import ./profile { Name }
 
-// Rolling resistance is given as the distance ahead of its axle at which a rolling wheel meets the
-// ground. Dividing by the wheel's radius gives the usual coefficient, so small casters drag more.
-// Grip is the coefficient of friction of a rubber tire. All of these are rough estimates.
-pub table Surface | wheel_resistance_mm: F64 | caster_resistance_mm: F64 | grip: F64 {
-  smooth          | 1.5                      | 0.8                       | 0.65
-  concrete        | 2.0                      | 1.0                       | 0.8
-  asphalt         | 3.0                      | 1.5                       | 0.75
-  calcada         | 5.0                      | 2.5                       | 0.5
-  wet_calcada     | 5.0                      | 2.5                       | 0.3
-  cobbles         | 9.0                      | 5.0                       | 0.55
-  gravel          | 15.0                     | 8.0                       | 0.4
-}
-
-// Rise over run, in percent. The limit is twice the steepest street, and ensures that any slope and
-// any tilt can belong to one plane.
-pub type Grade = F64 where -70.0 <= it <= 70.0, "must be from -70 to 70 percent"
 pub type Meters = F64 where 0.01 <= it <= 1e6, "must be from 0.01 to 1,000,000 m"
 
 pub type ShortLimit = Decimal(1) where 0.1 <= it <= 5, "must be from 0.1 to 5 m"
@@ -244,9 +229,6 @@ fn refuse_cells_spanning_lines(text: Str, separator: csv.Separator) {
 }
 
 pub type Direction = out | back
-
-// The pavement as the rider meets it, facing one way.
-pub data Ground { slope_pct: Grade, tilt_pct: Grade, surface: Surface }
 
 pub fn Stretch.ground(self, direction: Direction) -> Ground {
   claim result.surface == @surface

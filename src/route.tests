@@ -273,15 +273,6 @@ test "on the way back, uphill is downhill and left is right" {
   expect hill.ground(:back) == Ground { slope_pct: -6.5, tilt_pct: 2.0, surface: :cobbles }
 }
 
-const readme: Str = embed "../README.md"
-
-// These figures are estimates, so nothing but this test can tell that one was changed by accident.
-test "each surface has the figures that the README gives" {
-  surface = each(Surface.all)
-  resistances = "{surface.wheel_resistance_mm} mm | {surface.caster_resistance_mm} mm"
-  expect readme.contains("\n| `{surface.name}` | {surface.grip} | {resistances} |\n")
-}
-
 // Which stretches are short, on a route with these lengths.
 fn marks(lengths: Str, short: ShortLimit?) -> List<Bool> {
   rows = lengths.words().map(meters => "Rua,{meters},0,0,smooth\n")

@@ -1,7 +1,8 @@
 // Inputs that the tests of several modules share.
 
+import ./pavement { Surface }
 import ./profile { Profile }
-import ./route { Stretch, Surface }
+import ./route { Stretch }
 
 pub const profile_json: Str = embed "../examples/profile.json"
 pub const weigh_in_json: Str = embed "../examples/weigh-in.json"

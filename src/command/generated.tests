@@ -3,8 +3,9 @@
 import server/scenarios { run_command }
 import ../main { refusal, run_weighed, weigh_in_json, with_tool, write_profile, write_route }
 import ../model
+import ../pavement { Surface }
 import ../profile { AxleHole, Bag, Center, HandStrength, Profile, SeatHole }
-import ../route { Stretch, Surface }
+import ../route { Stretch }
 import ../samples
 import ../setups
 
