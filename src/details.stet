@@ -4,9 +4,10 @@ import unicode
 import ./passage { Degrees, Passage }
 import ./profile { Newtons, Profile }
 import ./rig { Rig }
-import ./route { Direction, ShortLimit, Stretch }
+import ./route { Direction, Stretch }
 import ./score { keeps_margin }
 import ./setups { Setup }
+import ./short_runs { ShortLimit }
 import ./trip { Crossing, Leg, comes_before, is_too_hard }
 import ./wording { section, setup_name, stretch_name }
 

@@ -77,7 +77,7 @@ test "a stretch that's too hard is listed each time that it's repeated" {
 
 test "a short stretch is marked in the table alone, and keeps its warnings" {
   parts =
-    details_of(route.mark_short([samples.driveway(-35.0), samples.stretch(1.0)], 2), 2).sections()
+    details_of(short_runs.mark([samples.driveway(-35.0), samples.stretch(1.0)], 2), 2).sections()
   expect parts[0].lines()[0] == "Stretch by stretch, with axle A1, seat low (ruled out)"
 
   rows = rows_of(parts[0])
@@ -93,6 +93,6 @@ test "a short stretch is marked in the table alone, and keeps its warnings" {
 
 test "a limit that no stretch is within leaves the details as they are" {
   stretches: Route = [samples.driveway(-35.0), samples.stretch(1.0)]
-  expect details_of(route.mark_short(stretches, 1.9), 1.9).sections()
+  expect details_of(short_runs.mark(stretches, 1.9), 1.9).sections()
     == details_of(stretches).sections()
 }

@@ -9,10 +9,12 @@ import ./overview { is_verdict }
 import ./passage { Degrees }
 import ./profile { InvalidProfile, Profile }
 import ./ranking { Ranking }
-import ./route { InvalidRoute, Route, ShortLimit }
+import ./route { Route }
+import ./route_file { InvalidRoute }
 import ./scales
 import ./score { keeps_margin }
 import ./setups { Setup }
+import ./short_runs { ShortLimit }
 import ./weigh_in { InvalidWeighIn, Weighed }
 
 // Ranks a wheelchair's axle and seat positions for a hilly route, out and back.
@@ -62,11 +64,11 @@ fn read_profile(file: cli.File) -> Profile {
 fn read_route(file: cli.File) -> Route {
   claim if succeeds {
     any io.read_text(path, _) returned text {
-      path == file.path() and route.parse(text) returns parsed and identical(parsed, result)
+      path == file.path() and route_file.parse(text) returns parsed and identical(parsed, result)
     }
   }
 
-  route.parse(io.read_text(file.path())) catch e {
+  route_file.parse(io.read_text(file.path())) catch e {
     fail match e {
       io.Error(unread) => Mistake { message: "{file}: {unread.reason}" }
       InvalidRoute(invalid) => Mistake { message: "{file}: {invalid.message}" }
@@ -125,7 +127,7 @@ data Advice { sections: List<Text>, shown: Setup, exit_code: u8 }
 fn advise(given: Profile, weighed: Weighed?, written: Route, options: Options) -> Advice {
   // After a weigh-in, all of these claims are about the weighed rider.
   spec me = weigh_in.applied(given, weighed)
-  spec marked = route.mark_short(written, options.short)
+  spec marked = short_runs.mark(written, options.short)
   spec has_safe_setup = any setup in setups.available(me.chair) {
     keeps_margin(me, setup, marked, options.margin)
   }
@@ -192,7 +194,7 @@ fn advise(given: Profile, weighed: Weighed?, written: Route, options: Options) -
     }
   }
 
-  stretches = route.mark_short(written, options.short)
+  stretches = short_runs.mark(written, options.short)
   if stretches.all(stretch => stretch.is_short) {
     fail Mistake { message: "every stretch is short, so there's nothing to rank by" }
   }

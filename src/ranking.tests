@@ -4,6 +4,7 @@ import ./profile { AxleHole, Bag, SeatHole }
 import ./rig { Rig }
 import ./route { Stretch }
 import ./samples
+import ./short_runs
 
 fn names(scores: [Score]) -> Text {
   scores.map(scored => "{scored.setup.axle.name} {scored.setup.seat.name}").join(", ")
@@ -140,7 +141,7 @@ test "inputs at the ends of their ranges still get an answer" {
 
 test "a short stretch rules out the same setups as a long one, out or back" {
   stretches: Route = [samples.stretch(1.0), samples.driveway(each(-14.0, 14.0))]
-  found = rank(samples.example_profile(), route.mark_short(stretches, 2), 5)
+  found = rank(samples.example_profile(), short_runs.mark(stretches, 2), 5)
   expect names(found.ruled_out) == "A4 high, A5 high"
   expect found.ruled_out.map(scored => scored.closest_call)
     == rank(samples.example_profile(), stretches, 5).ruled_out.map(it => it.closest_call)

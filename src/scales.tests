@@ -1,5 +1,6 @@
 import ./profile { AxleHole, Bag, Center }
 import ./samples
+import ./short_runs
 
 fn weighed_at(center: Center, kg: F64 = 64.0) -> Weighed {
   setup = setups.available(samples.example_profile().chair)[0]
@@ -39,7 +40,7 @@ test "the weighed setup is ruled out only if it misses the margin" {
 test "a short stretch sets the weighed setup's margin but not its effort, ruled out or not" {
   weighed = weighed_at(Center { forward_mm: 210.0, up_mm: 250.0 })
   me = weigh_in.applied(samples.example_profile(), weighed)
-  stretches = route.mark_short([samples.stretch(0.0), samples.driveway(14.0)], 2)
+  stretches = short_runs.mark([samples.stretch(0.0), samples.driveway(14.0)], 2)
   flat = Score(me, weighed.setup, [stretches[0]])
   (margin, ending) = each(
     (Degrees.units(105), "10.5° {flat.peak_effort}%"),

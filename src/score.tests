@@ -1,9 +1,9 @@
-import ./route { ShortLimit }
 import ./samples
+import ./short_runs { ShortLimit }
 
 fn score_of(stretches: Route, short: ShortLimit? = none) -> Score {
   example = samples.example_profile()
-  Score(example, setups.available(example.chair)[0], route.mark_short(stretches, short))
+  Score(example, setups.available(example.chair)[0], short_runs.mark(stretches, short))
 }
 
 fn crossing_of(stretch: Stretch) -> Crossing {
