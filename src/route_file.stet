@@ -5,6 +5,9 @@ import ./route { Route, Stretch }
 
 pub data InvalidRoute { message: Text }
 
+// Why a file isn't a correct route with one of the separators.
+data Refusal { message: Text, spans_lines: Bool = false }
+
 // The cells of a file, row by row, as the CSV library defines them. The header comes first.
 spec fn written_rows(text: Str, separator: u8) -> List<List<List<u8>>> {
   csv.table_of(csv.without_bom(text, true), separator)
@@ -36,24 +39,25 @@ pub fn parse(text: Str) -> Route {
     }
   }
 
-  parse_with(text, likeliest_separator(text)) catch mistake {
-    // An unused column's heading can list the route's columns too, with another separator.
-    for other in separators {
-      return parse_with(text, other) catch _ { continue }
+  // The likeliest can be wrong, since an unused column's heading may list the route's columns too.
+  var refusals = List<Refusal>()
+  for separator in likeliest_first(text) {
+    return parse_with(text, separator) catch refusal {
+      refusals.push(refusal)
+      continue
     }
-
-    // A cell that spans lines may be the real cause, and may have misled the guess too.
-    for possible in separators { refuse_cells_spanning_lines(text, possible) }
-    fail mistake
   }
+
+  // A cell that spans lines may be behind the other refusals, and may have misled the guess.
+  reported = refusals.first_where(refusal => refusal.spans_lines) else refusals[0]
+  fail InvalidRoute { message: reported.message }
 }
 
 // The library's guess only counts cells, which a list in a note can mislead, so it only breaks
 // ties.
-fn likeliest_separator(text: Str) -> csv.Separator {
+fn likeliest_first(text: Str) -> List<csv.Separator> {
   guessed = csv.guess_separator(text)
-  separators.max_by(separator => (columns_found(text, separator), separator == guessed))
-    else panic("there are four")
+  separators.sorted_by(separator => (-columns_found(text, separator), separator != guessed))
 }
 
 // How many of the route's columns the header has, if it's split at this separator.
@@ -76,12 +80,12 @@ fn parse_with(text: Str, separator: csv.Separator) -> Route {
     decimal_mark: if separator == ';' { :comma } else { :point },
   }
 
+  refuse_cells_spanning_lines(text, separator)
   stretches = csv.decode<Stretch>(text, separator, options) catch e {
-    fail InvalidRoute { message: "{e}" }
+    fail Refusal { message: "{e}" }
   }
 
-  refuse_cells_spanning_lines(text, separator)
-  if stretches.is_empty() { fail InvalidRoute { message: "the route has no stretches" } }
+  if stretches.is_empty() { fail Refusal { message: "the route has no stretches" } }
   stretches
 }
 
@@ -99,7 +103,10 @@ fn refuse_cells_spanning_lines(text: Str, separator: csv.Separator) {
     // The cells before this one are each on one line, so it begins on its row's line.
     if reader.row.any(cell => cell.has('\n') or cell.has('\r')) {
       message = "a cell on line {reader.line} spans lines"
-      fail InvalidRoute { message: "{message}. Check its quotes, and keep it on one line" }
+      fail Refusal {
+        message: "{message}. Check its quotes, and keep it on one line",
+        spans_lines: true,
+      }
     }
   }
 }
