@@ -5,17 +5,18 @@ import cli
 import io
 import system
 import ./details { Details }
+import ./mistake { Mistake }
 import ./overview { is_verdict }
 import ./passage { Degrees }
-import ./profile { InvalidProfile, Profile }
+import ./profile { Profile }
 import ./ranking { Ranking }
 import ./route { Route }
-import ./route_file { InvalidRoute }
+import ./route_file
 import ./scales
 import ./score { keeps_margin }
 import ./setups { Setup }
 import ./short_runs { ShortLimit }
-import ./weigh_in { InvalidWeighIn, Weighed }
+import ./weigh_in { Weighed }
 
 // Ranks a wheelchair's axle and seat positions for a hilly route, out and back.
 // Exits with 0 if a setup is recommended, 1 if none keeps the margin, and 2 for a mistake.
@@ -44,7 +45,15 @@ Options is cli.Cli {
 
 type Margin = Degrees where 0 < it <= 90, "must be from 0.1 to 90 degrees"
 
-data Mistake { message: Text }
+// Puts the file's name in front of whatever goes wrong in reading it.
+fn naming<T>(file: cli.File, read_file: fn() -> T fails io.Error | Mistake) -> T {
+  read_file() catch e {
+    fail match e {
+      io.Error(unread) => Mistake { message: "{file}: {unread.reason}" }
+      Mistake(mistake) => Mistake { message: "{file}: {mistake.message}" }
+    }
+  }
+}
 
 fn read_profile(file: cli.File) -> Profile {
   claim if succeeds {
@@ -53,12 +62,7 @@ fn read_profile(file: cli.File) -> Profile {
     }
   }
 
-  profile.parse(io.read(file.path())) catch e {
-    fail match e {
-      io.Error(unread) => Mistake { message: "{file}: {unread.reason}" }
-      InvalidProfile(invalid) => Mistake { message: "{file}: {invalid.message}" }
-    }
-  }
+  naming(file, () => profile.parse(io.read(file.path())))
 }
 
 fn read_route(file: cli.File) -> Route {
@@ -68,12 +72,7 @@ fn read_route(file: cli.File) -> Route {
     }
   }
 
-  route_file.parse(io.read_text(file.path())) catch e {
-    fail match e {
-      io.Error(unread) => Mistake { message: "{file}: {unread.reason}" }
-      InvalidRoute(invalid) => Mistake { message: "{file}: {invalid.message}" }
-    }
-  }
+  naming(file, () => route_file.parse(io.read_text(file.path())))
 }
 
 fn read_weigh_in(option: cli.File?, given: Profile) -> Weighed? {
@@ -89,12 +88,7 @@ fn read_weigh_in(option: cli.File?, given: Profile) -> Weighed? {
   }
 
   file = try option
-  weigh_in.work_out(weigh_in.parse(io.read(file.path())), given) catch e {
-    fail match e {
-      io.Error(unread) => Mistake { message: "{file}: {unread.reason}" }
-      InvalidWeighIn(invalid) => Mistake { message: "{file}: {invalid.message}" }
-    }
-  }
+  naming(file, () => weigh_in.work_out(weigh_in.parse(io.read(file.path())), given))
 }
 
 fn setup_to_follow(found: Ranking, options: Options) -> Setup {

@@ -4,6 +4,8 @@
 // keep the physics finite.
 
 import json { Json }
+import ./json_file
+import ./mistake { Mistake }
 
 pub type Offset = F64 where -2000.0 <= it <= 2000.0, "must be from -2000 to 2000 mm"
 pub type Height = F64 where 100.0 <= it <= 2000.0, "must be from 100 to 2000 mm"
@@ -61,8 +63,6 @@ Profile is Json
 
 pub fn Profile.without_bags(self) -> Profile { Profile { ..self, bags: [] } }
 
-pub data InvalidProfile { message: Text }
-
 // The center of mass of an adult who sits upright, for a rider who doesn't give their own.
 const typical_center = Center { forward_mm: 210.0, up_mm: 250.0 }
 
@@ -107,26 +107,12 @@ spec fn has_bags_off_the_floor(profile: Profile) -> Bool {
   }
 }
 
-// Unknown names are refused, since a misspelled "bags" would otherwise hide their weight.
 pub fn parse(source: [u8]) -> Profile {
   claim if succeeds { is_consistent(result) }
 
-  profile = json.decode_strict<Profile>(source) catch e {
-    fail InvalidProfile { message: describe(e, source) }
-  }
-
-  if profile.first_mistake() is some(message) { fail InvalidProfile { message } }
+  profile = json_file.decode<Profile>(source)
+  if profile.first_mistake() is some(message) { fail Mistake { message } }
   profile
-}
-
-// The library places a syntax error by its byte, which is no help to someone in a text editor.
-pub fn describe(mistake: json.Error, source: [u8]) -> Text {
-  if mistake.cause is :not_json and mistake.offset is some(offset) {
-    line = source.first_items(offset).count(byte => byte == '\n') + 1
-    return "line {line}: this isn't valid JSON"
-  }
-
-  "{mistake}"
 }
 
 // Finds measurements that are each in range, but can't all be true of one chair.

@@ -1,9 +1,8 @@
 // Reads a route from a CSV file, which has a row for each stretch.
 
 import csv
+import ./mistake { Mistake }
 import ./route { Route, Stretch }
-
-pub data InvalidRoute { message: Text }
 
 // Why a file isn't a correct route with one of the separators.
 data Refusal { message: Text, spans_lines: Bool = false }
@@ -50,7 +49,7 @@ pub fn parse(text: Str) -> Route {
 
   // A cell that spans lines may be behind the other refusals, and may have misled the guess.
   reported = refusals.first_where(refusal => refusal.spans_lines) else refusals[0]
-  fail InvalidRoute { message: reported.message }
+  fail Mistake { message: reported.message }
 }
 
 // The library's guess only counts cells, which a list in a note can mislead, so it only breaks

@@ -1,6 +1,8 @@
 // The rider's weight and center of mass, as a fitter's four scales and a level find them.
 
 import json { Json }
+import ./json_file
+import ./mistake { Mistake }
 import ./passage { Degrees }
 import ./profile { BodyKilograms, Center, Chair, Name, Profile, Rider }
 import ./setups { Setup, is_real }
@@ -22,14 +24,7 @@ pub data Readings {
 
 Readings is Json
 
-pub data InvalidWeighIn { message: Text }
-
-// Unknown names are refused, since a misspelled "balance_deg" would otherwise be ignored.
-pub fn parse(source: [u8]) -> Readings {
-  json.decode_strict<Readings>(source) catch e {
-    fail InvalidWeighIn { message: profile.describe(e, source) }
-  }
-}
+pub fn parse(source: [u8]) -> Readings { json_file.decode<Readings>(source) }
 
 // The rider, as a weigh-in in this setup found them.
 pub data Weighed { setup: Setup, kg: BodyKilograms, center: Center, is_height_typical: Bool }
@@ -110,14 +105,12 @@ pub fn work_out(readings: Readings, given: Profile) -> Weighed {
 
   (chair, axle, seat) = (given.chair, readings.axle, readings.seat)
   setup = setups.available(chair).first_where(it => it.axle.name == axle and it.seat.name == seat)
-    else fail InvalidWeighIn { message: "the chair has no setup with axle {axle} and seat {seat}" }
+    else fail Mistake { message: "the chair has no setup with axle {axle} and seat {seat}" }
 
   kg = plausible(:weight, readings.total_kg() - chair.frame.kg - chair.rear_wheels_kg)
   (found, stated) = (round_kg(kg), round_kg(given.rider.kg))
   if (found - stated).abs() > max_disagreement_kg {
-    fail InvalidWeighIn {
-      message: "the scales make you {found} kg, but your profile says {stated} kg",
-    }
+    fail Mistake { message: "the scales make you {found} kg, but your profile says {stated} kg" }
   }
 
   center = Center {
@@ -191,7 +184,7 @@ fn plausible(figure: Figure, calculated: F64) -> F64 {
   shown = Tenths.from_float(value, if value < figure.low { :floor } else { :ceiling })
     else panic("the inputs' ranges keep a figure finite")
   range = "{figure.low} to {figure.high}"
-  fail InvalidWeighIn {
+  fail Mistake {
     message: "{figure.subject} comes to an implausible {shown} {figure.unit}, outside {range}",
   }
 }
