@@ -8,7 +8,7 @@ import ./details { Details }
 import ./mistake { Mistake }
 import ./overview { is_verdict }
 import ./passage { Degrees }
-import ./profile { Profile }
+import ./profile { Chair, Profile }
 import ./ranking { Ranking }
 import ./route { Route }
 import ./route_file
@@ -91,17 +91,16 @@ fn read_weigh_in(option: cli.File?, given: Profile) -> Weighed? {
   naming(file, () => weigh_in.work_out(weigh_in.parse(io.read(file.path())), given))
 }
 
-fn setup_to_follow(found: Ranking, options: Options) -> Setup {
-  claim if succeeds { is_followed(result, found, options) }
-
-  candidates = found.all().map(scored => scored.setup)
+fn setup_to_follow(chair: Chair, found: Ranking, options: Options) -> Setup {
   if options.axle is some(axle) and options.seat is some(seat) {
-    return candidates.first_where(setup => setup.axle.name == axle and setup.seat.name == seat)
-      else fail Mistake { message: "the chair has no setup with axle {axle} and seat {seat}" }
+    return setups.named(chair, axle, seat)
   }
 
   // With nothing to recommend, the nearest miss still shows which stretches are the trouble.
-  candidates.first() else panic("every seat hole fits some axle hole")
+  first = found.recommended()
+    else found.ruled_out.first()
+    else panic("every seat hole fits some axle hole")
+  first.setup
 }
 
 // The setup is the one that was asked for, or else the best, or else the nearest miss.
@@ -199,7 +198,7 @@ fn advise(given: Profile, weighed: Weighed?, written: Route, options: Options) -
     prove setups.available(me.chair).any(setup => identical(setup, found.ranked[0].setup))
   }
 
-  shown = setup_to_follow(found, options)
+  shown = setup_to_follow(rider_profile.chair, found, options)
   sections = overview.sections(found, rider_profile, weighed, stretches)
     + Details(rider_profile, shown, stretches, found.margin, options.short).sections()
     + [overview.caveats(rider_profile)]

@@ -19,9 +19,6 @@ pub fn Ranking.recommended(self) -> Score? {
   @ranked.first()
 }
 
-// The ranked setups, and then those that are ruled out.
-pub fn Ranking.all(self) -> List<Score> { @ranked + @ruled_out }
-
 // The order that README.md gives. Two setups tie if neither is better.
 pub spec fn is_better(one: Score, other: Score) -> Bool {
   if one.slipping_stretches != other.slipping_stretches {

@@ -1,5 +1,6 @@
 // The setups that a chair can be bolted into.
 
+import ./mistake { Mistake }
 import ./profile { AxleHole, Chair, SeatHole }
 
 pub data Setup { axle: AxleHole, seat: SeatHole }
@@ -29,6 +30,17 @@ pub fn available(chair: Chair) -> List<Setup> {
   chair.axle_holes.flat_map(axle => {
     chair.seat_holes.filter(seat => fits(axle, seat)).map(seat => Setup { axle, seat })
   })
+}
+
+pub fn named(chair: Chair, axle: Str, seat: Str) -> Setup {
+  claim if succeeds {
+    is_real(chair, result.axle, result.seat)
+      and result.axle.name == axle
+      and result.seat.name == seat
+  }
+
+  available(chair).first_where(setup => setup.axle.name == axle and setup.seat.name == seat)
+    else fail Mistake { message: "the chair has no setup with axle {axle} and seat {seat}" }
 }
 
 fn fits(axle: AxleHole, seat: SeatHole) -> Bool {

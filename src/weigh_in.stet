@@ -103,14 +103,12 @@ pub fn work_out(readings: Readings, given: Profile) -> Weighed {
       and (readings.balance_deg is none or 100.0 <= result.center.up_mm <= 500.0)
   }
 
-  (chair, axle, seat) = (given.chair, readings.axle, readings.seat)
-  setup = setups.available(chair).first_where(it => it.axle.name == axle and it.seat.name == seat)
-    else fail Mistake { message: "the chair has no setup with axle {axle} and seat {seat}" }
-
+  chair = given.chair
+  setup = setups.named(chair, readings.axle, readings.seat)
   kg = plausible(:weight, readings.total_kg() - chair.frame.kg - chair.rear_wheels_kg)
-  (found, stated) = (round_kg(kg), round_kg(given.rider.kg))
-  if (found - stated).abs() > max_disagreement_kg {
-    fail Mistake { message: "the scales make you {found} kg, but your profile says {stated} kg" }
+  (measured, stated) = (round_kg(kg), round_kg(given.rider.kg))
+  if (measured - stated).abs() > max_disagreement_kg {
+    fail Mistake { message: "the scales make you {measured} kg, but your profile says {stated} kg" }
   }
 
   center = Center {
