@@ -6,16 +6,17 @@ import io
 import system
 import ./details { Details }
 import ./mistake { Mistake }
-import ./overview { is_verdict }
 import ./passage { Degrees }
 import ./profile { Chair, Profile }
 import ./ranking { Ranking }
+import ./report
 import ./route { Route }
 import ./route_file
 import ./scales
 import ./score { keeps_margin }
 import ./setups { Setup }
 import ./short_runs { ShortLimit }
+import ./verdict { is_verdict }
 import ./weigh_in { Weighed }
 
 // Ranks a wheelchair's axle and seat positions for a hilly route, out and back.
@@ -199,9 +200,9 @@ fn advise(given: Profile, weighed: Weighed?, written: Route, options: Options) -
   }
 
   shown = setup_to_follow(rider_profile.chair, found, options)
-  sections = overview.sections(found, rider_profile, weighed, stretches)
+  sections = report.sections(found, rider_profile, weighed, stretches)
     + Details(rider_profile, shown, stretches, found.margin, options.short).sections()
-    + [overview.caveats(rider_profile)]
+    + [report.caveats(rider_profile)]
   Advice { sections, shown, exit_code: if found.recommended() is none { 1 } else { 0 } }
 }
 

@@ -1,11 +1,4 @@
-import ./passage { Degrees }
-import ./route { Route }
 import ./samples
-
-fn sections_for(stretches: Route, margin: Degrees) -> List<Text> {
-  me = samples.example_profile()
-  sections(ranking.rank(me, stretches, margin), me, none, stretches)
-}
 
 test "a setup that's ruled out says where and how it would tip, out or back" {
   (slope, tilt, expected) = each(
@@ -15,18 +8,8 @@ test "a setup that's ruled out says where and how it would tip, out or back" {
     (1.0, 25.0, "A3 low 9.0° left 2. Rua, on the way back"),
   )
 
-  parts = sections_for([samples.stretch(0.0), samples.stretch(slope, tilt)], 20)
-  expect parts.size == 2 and parts[1].starts_with("Ruled out, for a margin below 20.0°\n")
-  expect samples.rows_of(parts[1])[1] == expected
-}
-
-test "a slip is warned of, whether it's on the way out or back" {
-  hill = samples.stretch(each(-15.0, 15.0), surface: :wet_calcada)
-  expect sections_for([hill], 5)[0] == """
-    Recommended: axle A3, seat low
-      Warning: it's beyond your strength on 1 stretch.
-      Warning: its tires slip on 1 stretch.
-      Warning: this rests on a typical adult's center of mass. If yours is further back, it may tip.
-
-    """
+  stretches = [samples.stretch(0.0), samples.stretch(slope, tilt)]
+  parts = sections(ranking.rank(samples.example_profile(), stretches, 20), stretches)
+  expect parts.size == 1 and parts[0].starts_with("Ruled out, for a margin below 20.0°\n")
+  expect samples.rows_of(parts[0])[1] == expected
 }
