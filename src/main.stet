@@ -4,19 +4,16 @@
 import cli
 import io
 import system
-import ./details { Details }
+import ./findings { Findings }
 import ./mistake { Mistake }
 import ./passage { Degrees }
-import ./profile { Chair, Profile }
+import ./profile { Profile }
 import ./ranking { Ranking }
 import ./report
 import ./route { Route }
 import ./route_file
-import ./scales
-import ./score { keeps_margin }
 import ./setups { Setup }
 import ./short_runs { ShortLimit }
-import ./verdict { is_verdict }
 import ./weigh_in { Weighed }
 
 // Ranks a wheelchair's axle and seat positions for a hilly route, out and back.
@@ -82,9 +79,9 @@ fn read_weigh_in(option: cli.File?, given: Profile) -> Weighed? {
     any io.read(path, _) returned source {
       path == file.path()
         and weigh_in.parse(source) returns readings
-        and weigh_in.work_out(readings, given) returns found
-        and result is some(weighed)
-        and identical(found, weighed)
+        and weigh_in.work_out(readings, given) returns weighed
+        and result is some(returned)
+        and identical(returned, weighed)
     }
   }
 
@@ -92,132 +89,60 @@ fn read_weigh_in(option: cli.File?, given: Profile) -> Weighed? {
   naming(file, () => weigh_in.work_out(weigh_in.parse(io.read(file.path())), given))
 }
 
-fn setup_to_follow(chair: Chair, found: Ranking, options: Options) -> Setup {
+fn setup_to_follow(findings: Findings, options: Options) -> Setup {
+  claim if succeeds { is_followed(result, findings.ranking, options) }
+
   if options.axle is some(axle) and options.seat is some(seat) {
-    return setups.named(chair, axle, seat)
+    return setups.named(findings.profile.chair, axle, seat)
   }
 
   // With nothing to recommend, the nearest miss still shows which stretches are the trouble.
-  first = found.recommended()
-    else found.ruled_out.first()
+  first = findings.ranking.recommended()
+    else findings.ranking.ruled_out.first()
     else panic("every seat hole fits some axle hole")
   first.setup
 }
 
 // The setup is the one that was asked for, or else the best, or else the nearest miss.
-spec fn is_followed(setup: Setup, found: Ranking, options: Options) -> Bool {
+spec fn is_followed(setup: Setup, ranking: Ranking, options: Options) -> Bool {
   if options.axle is some(axle) and options.seat is some(seat) {
     setup.axle.name == axle
       and setup.seat.name == seat
-      and any scored in found.ranked + found.ruled_out { identical(scored.setup, setup) }
+      and any scored in ranking.ranked + ranking.ruled_out { identical(scored.setup, setup) }
   } else {
-    (found.ranked + found.ruled_out).first() is some(first) and identical(first.setup, setup)
+    (ranking.ranked + ranking.ruled_out).first() is some(first) and identical(first.setup, setup)
   }
 }
 
 // What the rider is told. The sections are printed with a blank line between them.
 data Advice { sections: List<Text>, shown: Setup, exit_code: u8 }
 
-fn advise(given: Profile, weighed: Weighed?, written: Route, options: Options) -> Advice {
-  // After a weigh-in, all of these claims are about the weighed rider.
-  spec me = weigh_in.applied(given, weighed)
-  spec marked = short_runs.mark(written, options.short)
-  spec has_safe_setup = any setup in setups.available(me.chair) {
-    keeps_margin(me, setup, marked, options.margin)
-  }
-
+fn advise(findings: Findings, options: Options) -> Advice {
+  claim if options.axle is none { succeeds }
   claim if succeeds {
-    result.exit_code == if has_safe_setup { 0 } else { 1 }
+    is_followed(result.shown, findings.ranking, options)
+      and result.sections == report.sections(findings, result.shown)
+      and result.exit_code == if findings.ranking.ranked.is_empty() { 1 } else { 0 }
   }
 
-  spec is_all_short = every stretch in marked { stretch.is_short }
-  claim if is_all_short { fails Mistake(_) }
-  claim if options.axle is none and not is_all_short { succeeds }
-
-  // The report opens with the verdict of a ranking that goes by the rider's own margin.
-  claim if succeeds {
-    result.sections.size > 0
-      and is_verdict(
-        result.sections[0],
-        ranking.rank(me, marked, options.margin),
-        me,
-        weighed,
-        marked,
-      )
-      and is_followed(result.shown, ranking.rank(me, marked, options.margin), options)
-  }
-
-  // Nothing is recommended that needs the bags to keep the margin, without a warning under it.
-  claim if succeeds
-      and ranking.rank(me, marked, options.margin).ranked.first() is some(best)
-      and not keeps_margin(Profile { ..me, bags: [] }, best.setup, marked, options.margin) {
-    result.sections[0].contains("  Warning: without your bags, its least margin is ")
-  }
-
-  // Nothing is recommended on a guessed center of mass without a warning under it.
-  claim if succeeds and result.exit_code == 0 and given.rider.center is none and weighed is none {
-    result.sections[0].ends_with("center of mass. If yours is further back, it may tip.\n")
-  }
-
-  claim if succeeds
-      and result.exit_code == 0
-      and weighed is some(found)
-      and found.is_height_typical {
-    result.sections[0].ends_with("a typical adult's. If yours is higher, it may tip.\n")
-  }
-
-  // A weigh-in's section comes next, and doesn't depend on the setup that's followed.
-  claim if succeeds and weighed is some(rider) {
-    result.sections.size > 1
-      and result.sections[1]
-        == scales.section(rider, me, ranking.rank(me, marked, options.margin), marked)
-  }
-
-  // A weigh-in's file can't show a slip, so nothing is recommended on one without asking for a
-  // check.
-  claim if succeeds and result.exit_code == 0 and weighed is not none {
-    result.sections[1].ends_with(
-      "  Before riding, weigh again in the recommended setup. If a total is over 2 kg off, redo the weigh-in.\n"
-    )
-  }
-
-  // It has all the details of the setup that it follows, which go by the same margin.
-  claim if succeeds {
-    every text in Details(me, result.shown, marked, options.margin, options.short).sections() {
-      result.sections.has(text)
-    }
-  }
-
-  stretches = short_runs.mark(written, options.short)
-  if stretches.all(stretch => stretch.is_short) {
-    fail Mistake { message: "every stretch is short, so there's nothing to rank by" }
-  }
-
-  rider_profile = weigh_in.applied(given, weighed)
-  found = ranking.rank(rider_profile, stretches, options.margin)
-  prove if found.ranked.size > 0 { has_safe_setup } by {
-    prove setups.available(me.chair).any(setup => identical(setup, found.ranked[0].setup))
-  }
-
-  shown = setup_to_follow(rider_profile.chair, found, options)
-  sections = report.sections(found, rider_profile, weighed, stretches)
-    + Details(rider_profile, shown, stretches, found.margin, options.short).sections()
-    + [report.caveats(rider_profile)]
-  Advice { sections, shown, exit_code: if found.recommended() is none { 1 } else { 0 } }
+  shown = setup_to_follow(findings, options)
+  exit_code: u8 = if findings.ranking.recommended() is none { 1 } else { 0 }
+  Advice { sections: report.sections(findings, shown), shown, exit_code }
 }
 
 // Returns the exit code.
 fn run(options: Options) -> u8 {
   // It prints the advice for what's in the files, and nothing else.
   claim if succeeds {
-    any read_profile(profile_file) returned rider_profile {
-      any read_route(route_file) returned stretches {
-        any read_weigh_in(weigh_in_file, weighed_profile) returned weighed {
+    any read_profile(profile_file) returned given {
+      any read_route(route_file) returned written {
+        any read_weigh_in(weigh_in_file, checked_against) returned weighed {
           identical(profile_file, options.profile)
             and identical(route_file, options.route)
             and identical(weigh_in_file, options.weigh_in)
-            and identical(weighed_profile, rider_profile)
-            and advise(rider_profile, weighed, stretches, options) returns advice
+            and identical(checked_against, given)
+            and Findings(given, weighed, written, options.short, options.margin) returns findings
+            and advise(findings, options) returns advice
             and io.printed() == advice.sections.join("\n")
             and result == advice.exit_code
         }
@@ -233,8 +158,9 @@ fn run(options: Options) -> u8 {
   claim if fails Mistake(_) { io.printed() == "" }
 
   given = read_profile(options.profile)
-  stretches = read_route(options.route)
-  advice = advise(given, read_weigh_in(options.weigh_in, given), stretches, options)
+  written = read_route(options.route)
+  weighed = read_weigh_in(options.weigh_in, given)
+  advice = advise(Findings(given, weighed, written, options.short, options.margin), options)
   io.with_stdout(add => add(advice.sections.join("\n")))
   advice.exit_code
 }

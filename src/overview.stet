@@ -1,26 +1,28 @@
 // The part of the report that compares the setups.
 
+import ./findings { Findings }
 import ./ranking { Ranking }
 import ./route { Stretch }
 import ./score { Score }
 import ./wording { section, stretch_name }
 
 // Returns the sections, each of which ends with a newline.
-pub fn sections(found: Ranking, stretches: [Stretch]) -> List<Text> {
+pub fn sections(findings: Findings) -> List<Text> {
+  Findings { stretches, ranking, .. } = findings
   var parts = List<Text>()
-  if not found.ranked.is_empty() { parts.push(ranked_table(found)) }
-  if not found.ruled_out.is_empty() { parts.push(ruled_out_table(found, stretches)) }
+  if not ranking.ranked.is_empty() { parts.push(ranked_table(ranking)) }
+  if not ranking.ruled_out.is_empty() { parts.push(ruled_out_table(ranking, stretches)) }
   parts
 }
 
-fn ranked_table(found: Ranking) -> Text {
+fn ranked_table(ranking: Ranking) -> Text {
   var rows: List<List<Text>> = [
     ["", "", "", "Least", "Peak", "Average", "Peak", "Peak", "Too", ""],
     ["#", "Axle", "Seat", "margin", "effort", "effort", "left", "right", "hard", "Slips"],
   ]
 
-  for at, scored in found.ranked { rows.push(ranked_row(at + 1, scored)) }
-  section("Setups that keep a {found.margin}° tipping margin, best first", rows, [
+  for at, scored in ranking.ranked { rows.push(ranked_row(at + 1, scored)) }
+  section("Setups that keep a {ranking.margin}° tipping margin, best first", rows, [
     :right,
     :left,
     :left,
@@ -51,9 +53,9 @@ fn ranked_row(place: Int, scored: Score) -> List<Text> {
   ]
 }
 
-fn ruled_out_table(found: Ranking, stretches: [Stretch]) -> Text {
+fn ruled_out_table(ranking: Ranking, stretches: [Stretch]) -> Text {
   var rows: List<List<Text>> = [["Axle", "Seat", "Margin", "Would tip", "Where"]]
-  for scored in found.ruled_out {
+  for scored in ranking.ruled_out {
     call = scored.closest_call
     rows.push([
       scored.setup.axle.name,
@@ -64,5 +66,5 @@ fn ruled_out_table(found: Ranking, stretches: [Stretch]) -> Text {
     ])
   }
 
-  section("Ruled out, for a margin below {found.margin}°", rows, [:left, :left, :right])
+  section("Ruled out, for a margin below {ranking.margin}°", rows, [:left, :left, :right])
 }

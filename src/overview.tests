@@ -9,7 +9,7 @@ test "a setup that's ruled out says where and how it would tip, out or back" {
   )
 
   stretches = [samples.stretch(0.0), samples.stretch(slope, tilt)]
-  parts = sections(ranking.rank(samples.example_profile(), stretches, 20), stretches)
+  parts = sections(Findings(samples.example_profile(), none, stretches, none, 20))
   expect parts.size == 1 and parts[0].starts_with("Ruled out, for a margin below 20.0°\n")
   expect samples.rows_of(parts[0])[1] == expected
 }

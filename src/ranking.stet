@@ -19,6 +19,17 @@ pub fn Ranking.recommended(self) -> Score? {
   @ranked.first()
 }
 
+pub spec fn Ranking.has_every_setup(self, chair: Chair) -> Bool {
+  every axle in chair.axle_holes {
+    every seat in chair.seat_holes {
+      if is_real(chair, axle, seat) {
+        (any scored in @ranked { scored.setup.uses(axle, seat) })
+          or (any scored in @ruled_out { scored.setup.uses(axle, seat) })
+      }
+    }
+  }
+}
+
 // The order that README.md gives. Two setups tie if neither is better.
 pub spec fn is_better(one: Score, other: Score) -> Bool {
   if one.slipping_stretches != other.slipping_stretches {
@@ -66,14 +77,7 @@ pub fn rank(profile: Profile, stretches: Route, margin: Degrees) -> Ranking {
   }
 
   // No setup is overlooked.
-  claim every axle in profile.chair.axle_holes {
-    every seat in profile.chair.seat_holes {
-      if is_real(profile.chair, axle, seat) {
-        (any scored in result.ranked { scored.setup.uses(axle, seat) })
-          or (any scored in result.ruled_out { scored.setup.uses(axle, seat) })
-      }
-    }
-  }
+  claim result.has_every_setup(profile.chair)
 
   // None is listed twice, and each has its own figures.
   claim result.ranked.size + result.ruled_out.size == setups.available(profile.chair).size

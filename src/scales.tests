@@ -1,6 +1,6 @@
+import ./passage { Degrees }
 import ./profile { AxleHole, Bag, Center }
 import ./samples
-import ./short_runs
 
 fn weighed_at(center: Center, kg: F64 = 64.0) -> Weighed {
   setup = setups.available(samples.example_profile().chair)[0]
@@ -8,9 +8,7 @@ fn weighed_at(center: Center, kg: F64 = 64.0) -> Weighed {
 }
 
 fn rows_for(weighed: Weighed, given: Profile, margin: Degrees) -> List<Text> {
-  me = weigh_in.applied(given, weighed)
-  stretches: Route = [samples.stretch(0.0)]
-  samples.rows_of(section(weighed, me, ranking.rank(me, stretches, margin), stretches))
+  samples.rows_of(section(Findings(given, weighed, [samples.stretch(0.0)], none, margin), weighed))
 }
 
 test "a half rounds away from zero, and zero has no sign" {
@@ -39,14 +37,13 @@ test "the weighed setup is ruled out only if it misses the margin" {
 
 test "a short stretch sets the weighed setup's margin but not its effort, ruled out or not" {
   weighed = weighed_at(Center { forward_mm: 210.0, up_mm: 250.0 })
-  me = weigh_in.applied(samples.example_profile(), weighed)
-  stretches = short_runs.mark([samples.stretch(0.0), samples.driveway(14.0)], 2)
-  flat = Score(me, weighed.setup, [stretches[0]])
+  given = samples.example_profile()
+  flat = Score(weigh_in.applied(given, weighed), weighed.setup, [samples.stretch(0.0)])
   (margin, ending) = each(
     (Degrees.units(105), "10.5° {flat.peak_effort}%"),
     (Degrees.units(106), "10.5° {flat.peak_effort}% ruled out"),
   )
 
-  text = section(weighed, me, ranking.rank(me, stretches, margin), stretches)
-  expect samples.rows_of(text)[1].ends_with(" kg {ending}")
+  findings = Findings(given, weighed, [samples.stretch(0.0), samples.driveway(14.0)], 2, margin)
+  expect samples.rows_of(section(findings, weighed))[1].ends_with(" kg {ending}")
 }

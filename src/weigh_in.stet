@@ -198,10 +198,10 @@ pub fn round_kg(kg: F64) -> RoundedKilograms {
 // The profile that the whole report goes by.
 pub fn applied(given: Profile, weighed: Weighed?) -> Profile {
   claim if weighed is none { identical(result, given) }
-  claim if weighed is some(me) {
-    identical(result.rider.kg, me.kg)
+  claim if weighed is some(measured) {
+    identical(result.rider.kg, measured.kg)
       and result.rider.center is some(center)
-      and identical(center, me.center)
+      and identical(center, measured.center)
   }
 
   // Nothing else changes.
@@ -210,6 +210,6 @@ pub fn applied(given: Profile, weighed: Weighed?) -> Profile {
     and result.rider.push_n == given.rider.push_n
     and result.rider.brake_n == given.rider.brake_n
 
-  found = weighed else return given
-  Profile { ..given, rider: Rider { ..given.rider, kg: found.kg, center: found.center } }
+  measured = weighed else return given
+  Profile { ..given, rider: Rider { ..given.rider, kg: measured.kg, center: measured.center } }
 }
