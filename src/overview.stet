@@ -1,5 +1,6 @@
 // The part of the report that compares the setups.
 
+import unicode
 import ./findings { Findings }
 import ./ranking { Ranking }
 import ./route { Stretch }
@@ -15,29 +16,33 @@ pub fn sections(findings: Findings) -> List<Text> {
   parts
 }
 
+// The ranking's columns, whose headings take two lines.
+table Column     | upper: Str | lower: Str | alignment: unicode.Align {
+  place          | ""         | "#"        | :right
+  axle           | ""         | "Axle"     | :left
+  seat           | ""         | "Seat"     | :left
+  least_margin   | "Least"    | "margin"   | :right
+  peak_effort    | "Peak"     | "effort"   | :right
+  average_effort | "Average"  | "effort"   | :right
+  peak_left      | "Peak"     | "left"     | :right
+  peak_right     | "Peak"     | "right"    | :right
+  too_hard       | "Too"      | "hard"     | :right
+  slips          | ""         | "Slips"    | :right
+}
+
 fn ranked_table(ranking: Ranking) -> Text {
   var rows: List<List<Text>> = [
-    ["", "", "", "Least", "Peak", "Average", "Peak", "Peak", "Too", ""],
-    ["#", "Axle", "Seat", "margin", "effort", "effort", "left", "right", "hard", "Slips"],
+    Column.all.map(column => Text(column.upper)),
+    Column.all.map(column => Text(column.lower)),
   ]
 
   for at, scored in ranking.ranked { rows.push(ranked_row(at + 1, scored)) }
-  section("Setups that keep a {ranking.margin}° tipping margin, best first", rows, [
-    :right,
-    :left,
-    :left,
-    :right,
-    :right,
-    :right,
-    :right,
-    :right,
-    :right,
-    :right,
-  ])
+  alignments = Column.all.map(column => column.alignment)
+  section("Setups that keep a {ranking.margin}° tipping margin, best first", rows, alignments)
 }
 
 fn ranked_row(place: Int, scored: Score) -> List<Text> {
-  claim result.size > 3 and result[3] == "{scored.margin()}°"
+  claim result.get(Int(Column.least_margin)) == "{scored.margin()}°"
 
   [
     "{place}",

@@ -11,7 +11,19 @@ import ./wording
 
 type Millimeters = Decimal(0)
 
-const alignments: List<unicode.Align> = [:left, :left, :left, :right, :right, :right, :right]
+table Column    | heading: Str    | alignment: unicode.Align {
+  label         | ""              | :left
+  axle          | "Axle"          | :left
+  seat          | "Seat"          | :left
+  rear_scales   | "Rear scales"   | :right
+  caster_scales | "Caster scales" | :right
+  margin        | "Margin"        | :right
+  peak_effort   | "Peak effort"   | :right
+  note          | ""              | :left
+}
+
+const headings: List<Text> = Column.all.map(column => Text(column.heading))
+const alignments: List<unicode.Align> = Column.all.map(column => column.alignment)
 
 // A slip such as a wrong hole's name gives readings that are just as plausible as the right ones.
 const weigh_again = "  Before riding, weigh again in the recommended setup. If a total is over 2 kg off, redo the weigh-in.\n"
@@ -38,38 +50,39 @@ fn round_mm(mm: F64) -> Millimeters {
   Millimeters.from_float(mm, :half_up) else panic("a center is within its range")
 }
 
-fn rows(findings: Findings, weighed: Weighed) -> List<List<Text>> {
-  // The label agrees with the ranking, which goes by the same rule.
-  claim result.size >= 2
-    and result[1][0] == "Weighed"
-    and (result[1].get(7) == "ruled out") == not keeps_margin(
-      findings.profile, weighed.setup, findings.stretches, findings.ranking.margin,
-    )
+spec fn cell(cells: [Text], column: Column) -> Text? { cells.get(Int(column)) }
 
-  claim result.size == if findings.ranking.ranked.is_empty() { 2 } else { 3 }
-  claim if findings.ranking.ranked.first() is some(best) {
-    result[2].size == 7
-      and result[2][0] == "Recommended"
-      and result[2][1] == best.setup.axle.name
-      and result[2][2] == best.setup.seat.name
+fn rows(findings: Findings, weighed: Weighed) -> List<List<Text>> {
+  spec ranking = findings.ranking
+  claim result.size == if ranking.ranked.is_empty() { 2 } else { 3 }
+
+  // The note agrees with the ranking, which goes by the same rule. Each margin is the setup's least
+  // on the whole route.
+  claim result is [_, weighed_row, ..]
+    and cell(weighed_row, :label) == "Weighed"
+    and (cell(weighed_row, :note) == "ruled out")
+      == not keeps_margin(findings.profile, weighed.setup, findings.stretches, ranking.margin)
+    and cell(weighed_row, :margin)
+      == "{Score(findings.profile, weighed.setup, findings.stretches).margin()}°"
+
+  claim if ranking.ranked.first() is some(best) {
+    result is [_, _, best_row]
+      and cell(best_row, :label) == "Recommended"
+      and cell(best_row, :axle) == best.setup.axle.name
+      and cell(best_row, :seat) == best.setup.seat.name
+      and cell(best_row, :margin) == "{best.margin()}°"
+      and cell(best_row, :note) == ""
   }
 
-  // Each margin is the setup's least on the whole route.
-  claim result[1][5] == "{Score(findings.profile, weighed.setup, findings.stretches).margin()}°"
-  claim if findings.ranking.ranked.first() is some(best) { result[2][5] == "{best.margin()}°" }
-
-  var lines: List<List<Text>> = [
-    ["", "Axle", "Seat", "Rear scales", "Caster scales", "Margin", "Peak effort"],
-    row(findings, "Weighed", Score(findings.profile, weighed.setup, findings.stretches)),
-  ]
-
+  as_weighed = Score(findings.profile, weighed.setup, findings.stretches)
+  var lines: List<List<Text>> = [headings, row(findings, "Weighed", as_weighed)]
   if findings.ranking.recommended() is some(best) { lines.push(row(findings, "Recommended", best)) }
   lines
 }
 
 fn row(findings: Findings, label: Str, scored: Score) -> List<Text> {
   (rear_kg, caster_kg) = totals(findings.profile, scored.setup)
-  var cells: List<Text> = [
+  [
     label,
     scored.setup.axle.name,
     scored.setup.seat.name,
@@ -77,10 +90,8 @@ fn row(findings: Findings, label: Str, scored: Score) -> List<Text> {
     "{round_kg(without_float_error(caster_kg))} kg",
     "{scored.margin()}°",
     "{scored.peak_effort}%",
+    if scored.margin() < findings.ranking.margin { "ruled out" } else { "" },
   ]
-
-  if scored.margin() < findings.ranking.margin { cells.push("ruled out") }
-  cells
 }
 
 // What the rear scales and the caster scales would total, with no bags. Unlike a stretch's loads,
