@@ -1,10 +1,9 @@
 // The stretches of a route, which the rider takes out and back.
 
 import csv
+import ./lengths { Meters }
 import ./pavement { Grade, Ground, Surface }
 import ./profile { Name }
-
-pub type Meters = F64 where 0.01 <= it <= 1e6, "must be from 0.01 to 1,000,000 m"
 
 // The grades are as the rider meets them on the way out.
 pub data Stretch {

@@ -1,17 +1,17 @@
 // The few figures that sum up one setup's trip.
 
 import ./balance
+import ./lengths { nanometers }
 import ./passage {
   Degrees, Hands, Passage, Tipping, all_ways_keep, is_closest, loses_grip, overpowers,
 }
 import ./profile { Profile, Rider }
 import ./rig { Rig }
-import ./route { Direction, Meters, Route, Stretch }
+import ./route { Direction, Route, Stretch }
 import ./setups { Setup }
 import ./trip { Crossing, is_too_hard }
 
 pub type Percent = Decimal(1)
-type ExactMeters = Decimal(9)
 
 // Where a trip comes closest to tipping. `at` is the stretch's position in the route.
 pub data ClosestCall { tipping: Tipping, at: Size, direction: Direction }
@@ -207,9 +207,4 @@ fn average_effort(crossings: [Crossing]) -> Percent {
 
   tenths = (10 * weighted).div_round(there_and_back, :ceiling) else panic("a route has some length")
   Percent.units(Int(tenths))
-}
-
-fn nanometers(length: Meters) -> i128 {
-  exact = ExactMeters.from_float(length, :half_even) else panic("a length is within its range")
-  exact.units
 }

@@ -1,19 +1,9 @@
 // Which stretches `--short` leaves out of the efforts.
 
-import ./route { Meters, Route, Stretch }
+import ./lengths { attometers_per_tenth, capped_attometers }
+import ./route { Route, Stretch }
 
 pub type ShortLimit = Decimal(1) where 0.1 <= it <= 5, "must be from 0.1 to 5 m"
-
-// A float prints with at most 17 significant digits, so from 0.01 up, 18 places lose none of them.
-type ExactLength = Decimal(18)
-const units_per_tenth = ExactLength(0.1).units
-
-// Returns an ExactLength's units. A length that's too long for one, above 9 m, is over any limit.
-fn exact_length(length: Meters) -> Int {
-  claim result >= 0
-
-  ExactLength.from_float(length, :ceiling)?.units else Int.max_value()
-}
 
 // Stretches in a row that are each within the limit count together, and are short if their total is
 // within it too. With no limit, none is short.
@@ -28,19 +18,19 @@ pub fn mark(stretches: Route, short: ShortLimit?) -> Route {
   }
 
   spec flags = result.map(stretch => stretch.is_short)
-  spec lengths = stretches.map(stretch => exact_length(stretch.length_m))
+  spec lengths = stretches.map(stretch => capped_attometers(stretch.length_m))
   claim if short is some(limit) {
-    marks_whole_runs(flags, lengths, limit.units * units_per_tenth)
+    marks_whole_runs(flags, lengths, limit.units * attometers_per_tenth)
   }
 
   claim if short is some(limit) {
-    hides_nothing_longer(flags, lengths, limit.units * units_per_tenth)
+    hides_nothing_longer(flags, lengths, limit.units * attometers_per_tenth)
   }
 
   marks = if short is some(limit) {
     find_short(
-      stretches.map(stretch => exact_length(stretch.length_m)),
-      limit.units * units_per_tenth,
+      stretches.map(stretch => capped_attometers(stretch.length_m)),
+      limit.units * attometers_per_tenth,
     )
   } else {
     List.filled(stretches.size, false)

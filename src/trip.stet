@@ -1,9 +1,10 @@
 // One setup, taken along the whole route and back.
 
+import ./lengths { Meters }
 import ./passage { Passage, overpowers }
 import ./profile { Profile, Rider }
 import ./rig { Rig }
-import ./route { Direction, Meters, Stretch }
+import ./route { Direction, Stretch }
 import ./setups { Setup }
 
 // One stretch, both ways. A trip has one of these for each stretch, in route order.
