@@ -1,15 +1,15 @@
 // The few figures that sum up one setup's trip.
 
+part score_proofs
+
 import ./balance
 import ./lengths { nanometers }
-import ./passage {
-  Degrees, Hands, Passage, Tipping, all_ways_keep, is_closest, loses_grip, overpowers,
-}
+import ./passage { Degrees, Hands, Passage, Tipping, all_ways_keep, is_closest }
 import ./profile { Profile, Rider }
 import ./rig { Rig }
 import ./route { Direction, Route, Stretch }
 import ./setups { Setup }
-import ./trip { Crossing, is_too_hard }
+import ./trip { Crossing, is_too_hard_on, slips_on }
 
 pub type Percent = Decimal(1)
 
@@ -22,7 +22,7 @@ pub data Score {
   slipping_stretches: Int,
   stretches_beyond_strength: Int,
 
-  // Those count every stretch, and these leave out the short ones.
+  // Those count every stretch, and these only the judged ones, which aren't short.
   peak_effort: Int,
   average_effort: Percent,  // This is by distance, out and back.
   peak_hands: Hands,        // The largest force at each hand, whether it pushes or brakes.
@@ -41,12 +41,6 @@ pub spec fn keeps_margin(
   }
 }
 
-// A tire slips on this stretch, whether out or back.
-pub spec fn slips_on(rig: Rig, stretch: Stretch) -> Bool {
-  loses_grip(balance.solve(rig, stretch.ground(:out)))
-    or loses_grip(balance.solve(rig, stretch.ground(:back)))
-}
-
 // This is for the whole route, since a chair can tip on a stretch of any length.
 pub fn Score.margin(self) -> Degrees { @closest_call.tipping.margin }
 
@@ -60,17 +54,14 @@ pub fn Score.new(profile: Profile, setup: Setup, stretches: Route) -> Score {
 
   spec rig = Rig(profile, setup)
   claim result.slipping_stretches == stretches.count(stretch => slips_on(rig, stretch))
-  claim result.stretches_beyond_strength == stretches.count(stretch => {
-    is_too_hard(rig, profile.rider, stretch, :out)
-      or is_too_hard(rig, profile.rider, stretch, :back)
-  })
+  claim result.stretches_beyond_strength
+    == stretches.count(stretch => is_too_hard_on(rig, profile.rider, stretch))
 
-  claim result.closest_call == closest_call(trip.ride(profile, setup, stretches))
-
-  spec others = trip.without_short(trip.ride(profile, setup, stretches))
-  claim result.peak_effort == peak_effort(others)
-  claim result.average_effort == average_effort(others)
-  claim result.peak_hands == peak_hands(others)
+  spec whole_trip = trip.ride(profile, setup, stretches)
+  claim result.closest_call == closest_call(whole_trip)
+  claim result.peak_effort == peak_effort(trip.judged(whole_trip))
+  claim result.average_effort == average_effort(trip.judged(whole_trip))
+  claim result.peak_hands == peak_hands(trip.judged(whole_trip))
 
   // The closest call names a stretch and a direction where the margin really is that small.
   spec call = result.closest_call
@@ -81,23 +72,11 @@ pub fn Score.new(profile: Profile, setup: Setup, stretches: Route) -> Score {
     )
 
   crossings = trip.ride(profile, setup, stretches)
-  prove crossings.map(crossing => crossing.out.effort > 100 or crossing.back.effort > 100)
-    == stretches.map(stretch => {
-      is_too_hard(rig, profile.rider, stretch, :out)
-        or is_too_hard(rig, profile.rider, stretch, :back)
-    })
-
-  prove crossings.count(crossing => crossing.out.effort > 100 or crossing.back.effort > 100)
-    == stretches.count(stretch => {
-      is_too_hard(rig, profile.rider, stretch, :out)
-        or is_too_hard(rig, profile.rider, stretch, :back)
-    })
-
   closest = closest_call(crossings)
   slipping_stretches = crossings.count(crossing => crossing.slips())
   stretches_beyond_strength = trip.beyond_strength(crossings).size
 
-  judged = trip.without_short(crossings)
+  judged = trip.judged(crossings)
   Score {
     setup,
     closest_call: closest,
@@ -116,38 +95,6 @@ pub fn least_margin(profile: Profile, setup: Setup, stretches: Route) -> Degrees
   }
 
   closest_call(trip.ride(profile, setup, stretches)).tipping.margin
-}
-
-// A setup's efforts are those of a route without the short stretches, so those never change them.
-pub proof fn short_stretches_are_left_out(
-  profile: Profile,
-  setup: Setup,
-  stretches: Route,
-  others: Route,
-) {
-  require stretches.any(stretch => not stretch.is_short)
-  require identical(others, stretches.filter(stretch => not stretch.is_short))
-
-  claim if Score(profile, setup, stretches) returns scored
-      and Score(profile, setup, others) returns plain {
-    scored.peak_effort == plain.peak_effort
-      and scored.average_effort == plain.average_effort
-      and scored.peak_hands == plain.peak_hands
-  }
-
-  if trip.ride(profile, setup, stretches) returns whole
-      and trip.ride(profile, setup, others) returns rest {
-    rig = Rig(profile, setup)
-    trip.others_line_up(whole, rig, profile.rider, stretches)
-    trip.only_one_trip(
-      whole.filter(crossing => not crossing.is_short),
-      rest,
-      rig,
-      profile.rider,
-      others,
-    )
-    filter_all(rest, crossing => not crossing.is_short)
-  }
 }
 
 fn closest_call(crossings: [Crossing]) -> ClosestCall {

@@ -1,7 +1,8 @@
 // One setup, taken along the whole route and back.
 
+import ./balance
 import ./lengths { Meters }
-import ./passage { Passage, overpowers }
+import ./passage { Passage, is_closest, loses_grip, overpowers }
 import ./profile { Profile, Rider }
 import ./rig { Rig }
 import ./route { Direction, Stretch }
@@ -38,6 +39,17 @@ pub spec fn is_too_hard(rig: Rig, rider: Rider, stretch: Stretch, direction: Dir
   overpowers(Passage(rig, rider, stretch.ground(direction)).hands, rider)
 }
 
+// A hand needs more than its strength on this stretch, whether out or back.
+pub spec fn is_too_hard_on(rig: Rig, rider: Rider, stretch: Stretch) -> Bool {
+  is_too_hard(rig, rider, stretch, :out) or is_too_hard(rig, rider, stretch, :back)
+}
+
+// A tire slips on this stretch, whether out or back.
+pub spec fn slips_on(rig: Rig, stretch: Stretch) -> Bool {
+  loses_grip(balance.solve(rig, stretch.ground(:out)))
+    or loses_grip(balance.solve(rig, stretch.ground(:back)))
+}
+
 pub fn ride(profile: Profile, setup: Setup, stretches: [Stretch]) -> List<Crossing> {
   claim result.size == stretches.size
   claim every at, stretch in stretches {
@@ -55,6 +67,16 @@ pub fn ride(profile: Profile, setup: Setup, stretches: [Stretch]) -> List<Crossi
       and (result[at].back.effort > 100) == is_too_hard(rig, profile.rider, stretch, :back)
   }
 
+  claim every at, stretch in stretches {
+    is_closest(result[at].out.tipping, balance.solve(rig, stretch.ground(:out)).margins)
+      and is_closest(result[at].back.tipping, balance.solve(rig, stretch.ground(:back)).margins)
+  }
+
+  claim result.count(crossing => crossing.slips())
+    == stretches.count(stretch => slips_on(rig, stretch))
+  claim result.count(crossing => crossing.out.effort > 100 or crossing.back.effort > 100)
+    == stretches.count(stretch => is_too_hard_on(rig, profile.rider, stretch))
+
   loaded = Rig(profile, setup)
   stretches.map(stretch => Crossing {
     length_m: stretch.length_m,
@@ -64,49 +86,12 @@ pub fn ride(profile: Profile, setup: Setup, stretches: [Stretch]) -> List<Crossi
   })
 }
 
-pub fn without_short(take crossings: List<Crossing>) -> List<Crossing> {
+// The judged stretches are those that aren't short. A setup's efforts go by them alone.
+pub fn judged(take crossings: List<Crossing>) -> List<Crossing> {
   claim identical(result, (old crossings).filter(crossing => not crossing.is_short))
 
   crossings.retain(crossing => not crossing.is_short)
   crossings
-}
-
-pub spec fn is_crossing_of(crossing: Crossing, rig: Rig, rider: Rider, stretch: Stretch) -> Bool {
-  opaque
-  identical(crossing.length_m, stretch.length_m)
-    and crossing.is_short == stretch.is_short
-    and crossing.out == Passage(rig, rider, stretch.ground(:out))
-    and crossing.back == Passage(rig, rider, stretch.ground(:back))
-}
-
-pub proof fn only_one_trip(
-  one: [Crossing],
-  other: [Crossing],
-  rig: Rig,
-  rider: Rider,
-  stretches: [Stretch],
-) {
-  require one.size == stretches.size and other.size == stretches.size
-  require every at, stretch in stretches { is_crossing_of(one[at], rig, rider, stretch) }
-  require every at, stretch in stretches { is_crossing_of(other[at], rig, rider, stretch) }
-
-  claim identical(one, other)
-}
-
-// Leaving the short stretches out of a trip gives the trip of a route without them.
-pub proof fn others_line_up(crossings: [Crossing], rig: Rig, rider: Rider, stretches: [Stretch]) {
-  require crossings.size == stretches.size
-  require every at, stretch in stretches { is_crossing_of(crossings[at], rig, rider, stretch) }
-
-  spec kept = crossings.filter(crossing => not crossing.is_short)
-  spec others = stretches.filter(stretch => not stretch.is_short)
-  claim kept.size == others.size
-    and every at, stretch in others { is_crossing_of(kept[at], rig, rider, stretch) }
-
-  if stretches.size > 0 {
-    others_line_up(crossings[1..], rig, rider, stretches[1..])
-    prove crossings[0].is_short == stretches[0].is_short
-  }
 }
 
 // Returns the position of every stretch that's beyond the rider's strength, in route order.
