@@ -4,8 +4,7 @@ import ./route { Route }
 import ./samples { rows_of }
 
 fn details_of(stretches: [Stretch], short: ShortLimit? = none) -> Details {
-  example = samples.example_profile()
-  Details(example, setups.available(example.chair)[0], stretches, 5, short)
+  Details(samples.example_profile(), samples.first_setup(), stretches, 5, short)
 }
 
 test "each danger is named beside its stretch, and a tipping chair shows no loads" {
@@ -18,7 +17,7 @@ test "each danger is named beside its stretch, and a tipping chair shows no load
 
 test "a setup is labeled exactly when it misses the margin, out or back" {
   example = samples.example_profile()
-  setup = setups.available(example.chair)[0]
+  setup = samples.first_setup()
   slope = each(14.0, -14.0)
   hill = [samples.stretch(slope)]
 
@@ -55,7 +54,7 @@ fn expect_listed(kinds: [Kind]) {
   var example = samples.example_profile()
   example.rider.brake_n = weak_brake
   stretches = kinds.map(kind => samples.stretch(kind.slope_pct, surface: kind.surface))
-  followed = Details(example, setups.available(example.chair)[0], stretches, 5, none)
+  followed = Details(example, samples.first_setup(), stretches, 5, none)
   listed = rows_of(followed.beyond_strength_table()).map(row => {
     words = row.words().list()
     "{words[..3].join(" ")} {words[5]}"

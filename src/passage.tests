@@ -1,12 +1,8 @@
 import ./pavement { Surface }
 import ./profile { HandStrength }
 import ./samples
-import ./setups
 
-fn example_rig() -> Rig {
-  example = samples.example_profile()
-  Rig(example, setups.available(example.chair)[0])
-}
+fn example_rig() -> Rig { Rig(samples.example_profile(), samples.first_setup()) }
 
 fn ride(slope_pct: F64, tilt_pct: F64, surface: Surface = :asphalt) -> Passage {
   Passage(example_rig(), samples.example_profile().rider, Ground { slope_pct, tilt_pct, surface })

@@ -1,14 +1,11 @@
-const example: Str = embed "../examples/profile.json"
+import ./samples { profile_json }
 
-// Returns the complaint about the example, once `from` has been changed to `to`.
-fn complaint(from: Str, to: Str, source: Str = example) -> Text {
-  expect source.contains(from)
-  _ = parse(source.replace(from, to)) catch e { return e.message }
-  "accepted"
+fn complaint(from: Str, to: Str, source: Str = profile_json) -> Text {
+  samples.outcome_of_edit(parse, source, from, to)
 }
 
 test "the example is read" {
-  profile = parse(example)
+  profile = parse(profile_json)
   expect profile.chair.axle_holes.map(axle => axle.forward_mm) == [-20.0, 5.0, 30.0, 55.0, 80.0]
   expect profile.chair.seat_holes[1] == SeatHole { name: "high", forward_mm: 0.0, up_mm: 460.0 }
   expect profile.rider.push_n == HandStrength { left: 65, right: 75 }
@@ -17,7 +14,7 @@ test "the example is read" {
 
 test "a center of mass is in the middle unless it has left_mm" {
   center = `"kg": 64, "center": {"forward_mm": 150, "up_mm": 250},`
-  expect parse(example.replace(`"kg": 64,`, center)).rider.center
+  expect parse(profile_json.replace(`"kg": 64,`, center)).rider.center
     == Center { forward_mm: 150.0, up_mm: 250.0, left_mm: 0.0 }
 }
 
@@ -95,7 +92,7 @@ test "measurements that contradict each other are pointed out" {
 }
 
 test "a chair needs both kinds of hole" {
-  chair = parse(example).chair
+  chair = parse(profile_json).chair
   expect Chair { ..chair, axle_holes: [] }.axle_mistake()
     == "the chair needs at least one axle hole"
   expect Chair { ..chair, seat_holes: [] }.seat_mistake()

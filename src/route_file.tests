@@ -1,3 +1,5 @@
+import ./samples
+
 const header = "name,length_m,slope_pct,tilt_pct,surface\n"
 
 const hill = Stretch {
@@ -8,10 +10,7 @@ const hill = Stretch {
   surface: :cobbles,
 }
 
-fn complaint(text: Str) -> Text {
-  _ = parse(text) catch e { return e.message }
-  "accepted"
-}
+fn complaint(text: Str) -> Text { samples.outcome(() => parse(text)) }
 
 fn spans_lines(line: Int) -> Text {
   "a cell on line {line} spans lines. Check its quotes, and keep it on one line"

@@ -3,8 +3,7 @@ import ./profile { AxleHole, Bag, Center }
 import ./samples
 
 fn weighed_at(center: Center, kg: F64 = 64.0) -> Weighed {
-  setup = setups.available(samples.example_profile().chair)[0]
-  Weighed { setup, kg, center, is_height_typical: false }
+  Weighed { setup: samples.first_setup(), kg, center, is_height_typical: false }
 }
 
 fn rows_for(weighed: Weighed, given: Profile, margin: Degrees) -> List<Text> {

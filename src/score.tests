@@ -2,13 +2,11 @@ import ./samples
 import ./short_runs { ShortLimit }
 
 fn score_of(stretches: Route, short: ShortLimit? = none) -> Score {
-  example = samples.example_profile()
-  Score(example, setups.available(example.chair)[0], short_runs.mark(stretches, short))
+  Score(samples.example_profile(), samples.first_setup(), short_runs.mark(stretches, short))
 }
 
 fn crossing_of(stretch: Stretch) -> Crossing {
-  example = samples.example_profile()
-  trip.ride(example, setups.available(example.chair)[0], [stretch])[0]
+  trip.ride(samples.example_profile(), samples.first_setup(), [stretch])[0]
 }
 
 test "the closest call is found on the way back too" {

@@ -1,8 +1,11 @@
 import ./samples
 
 fn ride_slopes(slopes: [F64]) -> List<Crossing> {
-  example = samples.example_profile()
-  ride(example, setups.available(example.chair)[0], slopes.map(slope => samples.stretch(slope)))
+  ride(
+    samples.example_profile(),
+    samples.first_setup(),
+    slopes.map(slope => samples.stretch(slope)),
+  )
 }
 
 test "a descent is a climb on the way back" {

@@ -2,11 +2,8 @@ import ./profile { AxleHole, Frame, SeatHole }
 import ./rig { Rig }
 import ./samples
 
-// Returns the complaint about the example's file, once `from` has been changed to `to`.
 fn complaint(from: Str, to: Str) -> Text {
-  expect samples.weigh_in_json.contains(from)
-  _ = parse(samples.weigh_in_json.replace(from, to)) catch e { return e.message }
-  "accepted"
+  samples.outcome_of_edit(parse, samples.weigh_in_json, from, to)
 }
 
 const example = Readings {
@@ -74,8 +71,7 @@ fn readings_of(kg: [Reading], balance_deg: BalanceAngle? = none) -> Readings {
 }
 
 fn refusal(readings: Readings, me: Profile) -> Text {
-  _ = work_out(readings, me) catch e { return e.message }
-  "accepted"
+  samples.outcome(() => work_out(readings, me))
 }
 
 // forward: (30*400 - 10*200) / 50 + 70 - 20
