@@ -16,6 +16,62 @@ fn spans_lines(line: Int) -> Text {
   "a cell on line {line} spans lines. Check its quotes, and keep it on one line"
 }
 
+const column_names: List<Text> = ["name", "length_m", "slope_pct", "tilt_pct", "surface", "notes"]
+
+table Separator | text: Str {
+  comma         | ","
+  semicolon     | ";"
+  tab           | "\t"
+  bar           | "|"
+}
+
+table LineEnd | text: Str {
+  lf          | "\n"
+  crlf        | "\r\n"
+}
+
+// How a file is laid out. Its columns are turned, so that any of them may come first.
+type Column = Int where 0 <= it <= 5
+data Layout { separator: Separator, first: Column, line_end: LineEnd }
+
+fn every_layout() -> List<Layout> {
+  var layouts = List<Layout>()
+  for separator in Separator.all {
+    for first in 0..6 {
+      for line_end in LineEnd.all { layouts.push(Layout { separator, first, line_end }) }
+    }
+  }
+
+  layouts
+}
+
+fn Layout.line(self, row: [Text]) -> Text {
+  List
+    .filled_by(column_names.size, at => (@first + at) % column_names.size)
+    .filter(column => column < row.size)
+    .map(column => row[column])
+    .join(@separator.text)
+}
+
+// The rows include the header, and one with no cells is a blank line.
+fn Layout.write(self, rows: [List<Text>]) -> Text {
+  rows.map(row => @line(row) + @line_end.text).join("")
+}
+
+// What a rider might get wrong in a row.
+type Flaw = no_flaw | wrong_surface | no_surface | units | no_numbers | cut_short
+
+fn row_with(flaw: Flaw) -> List<Text> {
+  match flaw {
+    :no_flaw => ["Bica", "10", "-30", "0", "smooth", "tram"]
+    :wrong_surface => ["Bica", "10", "-30", "0", "calçada", "tram"]
+    :no_surface => ["Bica", "10", "-30", "0", "", ""]
+    :units => ["Bica", "10 m", "-30%", "0%", "smooth", "tram"]
+    :no_numbers => ["Bica", "", "steep", "?", "", ""]
+    :cut_short => ["Bica", "10", "-30"]
+  }
+}
+
 test "stretches are read in order" {
   stretches = parse("{header}Sé, 35, 6.5, -2, cobbles\n\n\"Rua, top\",10,0,0,gravel")
   expect stretches[0] == hill
@@ -75,41 +131,6 @@ test "a stretch between ditto marks isn't lost for having a mistake of its own" 
   expect complaint("{header}Bica,10,1,0,smooth\n\",{row}\n\",10,1,0,smooth\n") == spans_lines(3)
 }
 
-// What a rider might get wrong in a row.
-type Flaw = no_flaw | wrong_surface | no_surface | units | no_numbers | cut_short
-
-fn row_with(flaw: Flaw) -> List<Text> {
-  match flaw {
-    :no_flaw => ["Bica", "10", "-30", "0", "smooth", "tram"]
-    :wrong_surface => ["Bica", "10", "-30", "0", "calçada", "tram"]
-    :no_surface => ["Bica", "10", "-30", "0", "", ""]
-    :units => ["Bica", "10 m", "-30%", "0%", "smooth", "tram"]
-    :no_numbers => ["Bica", "", "steep", "?", "", ""]
-    :cut_short => ["Bica", "10", "-30"]
-  }
-}
-
-const column_names: List<Text> = ["name", "length_m", "slope_pct", "tilt_pct", "surface", "notes"]
-
-// Writes a row with its columns turned, so that any of them may come first.
-fn line_of(row: [Text], first: Int, separator: Str) -> Text {
-  List
-    .filled_by(column_names.size, at => (first + at) % column_names.size)
-    .filter(column => column < row.size)
-    .map(column => row[column])
-    .join(separator)
-}
-
-// The rows include the header, and one with no cells is a blank line.
-fn for_each_layout(rows: [List<Text>], check: fn(Text)) {
-  for first in 0..6 {
-    for separator in [",", ";", "\t", "|"] {
-      lines = rows.map(row => line_of(row, first, separator))
-      for line_end in ["\n", "\r\n"] { check(lines.join(line_end) + line_end) }
-    }
-  }
-}
-
 // Quotes in one column of the first row and the last would make one stretch of all the rows.
 fn expect_quotes_refused(opening: Str, closing: Str, flaws: [Flaw]) {
   for column in 0..6 {
@@ -119,7 +140,9 @@ fn expect_quotes_refused(opening: Str, closing: Str, flaws: [Flaw]) {
 
     rows[0][column] = opening
     rows[last][column] = closing
-    for_each_layout([column_names] + rows, text => { expect complaint(text) != "accepted" })
+    for layout in every_layout() {
+      expect complaint(layout.write([column_names] + rows)) != "accepted"
+    }
   }
 }
 
@@ -148,14 +171,11 @@ test "a route that's accepted has every row that isn't blank, in order" {
   (upper[column], lower[column]) = (each(free_text), each(free_text))
 
   line_break = each(line_breaks)
-  for first in 0..6 {
-    for separator in [",", ";", "\t"] {
-      lines = [column_names, upper, lower].map(row => line_of(row, first, separator))
-      for blank_row in ["", "{line_break}", "{separator.repeat(5)}{line_break}"] {
-        text = "{lines[0]}\n{lines[1]}{line_break}{blank_row}{lines[2]}\n"
-        stretches = parse(text) catch _ { continue }
-        expect stretches.map(stretch => stretch.length_m) == [5.0, 10.0]
-      }
+  for layout in every_layout() {
+    top = layout.write([column_names]) + layout.line(upper) + line_break
+    for blank_row in ["", "{line_break}", "{layout.separator.text.repeat(5)}{line_break}"] {
+      stretches = parse(top + blank_row + layout.write([lower])) catch _ { continue }
+      expect stretches.map(stretch => stretch.length_m) == [5.0, 10.0]
     }
   }
 }
@@ -173,17 +193,19 @@ test "the first cell that spans lines is refused by its line, wherever it and it
     "\"{cell}, 1; 2{line_break}{line_break}3; 4, cobbles\"",
   )
 
-  for_each_layout(rows, text => { expect complaint(text) == spans_lines(at + 1) })
+  for layout in every_layout() { expect complaint(layout.write(rows)) == spans_lines(at + 1) }
 }
 
 test "quoted cells on one line are all read, however the file is laid out" {
   var row = row_with(:no_flaw)
   row[each(0, 5)] =
     each("\"Bica, 10, 12; top\"", "\"cobbles, gravel, 10, 12, kerb 4\"\"\"", "\"\"\"\"")
-  for_each_layout([column_names, row, row], text => { expect parse(text).size == 2 })
+  for layout in every_layout() {
+    expect parse(layout.write([column_names, row, row])).size == 2
+  }
 }
 
-test "an honest name or note is refused if it spans lines, and isn't blamed on ditto marks" {
+test "an honest name or note is refused too if it spans lines" {
   var row = row_with(:no_flaw)
   words = each(
     "wet,\n2 steps\n",
@@ -194,18 +216,13 @@ test "an honest name or note is refused if it spans lines, and isn't blamed on d
   )
 
   row[each(0, 5)] = "\"{words}\""
-  for_each_layout([column_names, row, row], text => { expect complaint(text) == spans_lines(2) })
+  for layout in every_layout() {
+    expect complaint(layout.write([column_names, row, row])) == spans_lines(2)
+  }
 }
 
 test "a note on one line may look like a row" {
   expect parse("{header.trim()},notes\nSé,35,6.5,-2,cobbles,\"a, b, c, d, gravel\"\n") == [hill]
-}
-
-table Separator | text: Str {
-  comma         | ","
-  semicolon     | ";"
-  tab           | "\t"
-  bar           | "|"
 }
 
 // A note lists this many words. In a heading, they may be the names of the route's own columns.
@@ -217,30 +234,36 @@ fn Note.cell(self, word: fn(Int) -> Text, separator: Separator) -> Text {
   if @is_quoted or @between == separator { "\"{text}\"" } else { text }
 }
 
-type Column = Int where 0 <= it <= 5
 type Cells = List<Note> where 1 <= it.size <= 4
-data Layout { separator: Separator, first: Column, heading: Note, cells: Cells }
+data NotesColumn { heading: Note, cells: Cells }
 
 // Every row is `hill`, but for its slope, and has a note. The heading's first word is "notes".
-fn Layout.write(self, slope: Str, heading_word: fn(Int) -> Text) -> Text {
-  heading = @heading.cell(at => if at == 0 { "notes" } else { heading_word(at) }, @separator)
-  grade = if @separator is :semicolon { slope.replace(".", ",") } else { Text(slope) }
+fn NotesColumn.write(self, layout: Layout, slope: Str, heading_word: fn(Int) -> Text) -> Text {
+  separator = layout.separator
+  heading = @heading.cell(at => if at == 0 { "notes" } else { heading_word(at) }, separator)
+  grade = if separator is :semicolon { slope.replace(".", ",") } else { Text(slope) }
   rows: List<List<Text>> = [column_names[..5] + [heading]]
-    + @cells.map(note => ["Sé", "35", grade, "-2", "cobbles", note.cell(_ => "cars", @separator)])
-  rows.map(row => "{line_of(row, @first, @separator.text)}\n").join("")
+    + @cells.map(note => ["Sé", "35", grade, "-2", "cobbles", note.cell(_ => "cars", separator)])
+  layout.write(rows)
 }
 
-test "separators in an unused column never change a correct route" (layout: Layout) {
-  expected = List.filled(layout.cells.size, hill)
-  expect parse(layout.write("6.5", _ => "curbs")) == expected
-  expect parse(layout.write("6.5", at => column_names[(at - 1) % 6])) == expected
+test "separators in an unused column never change a correct route" (
+  layout: Layout,
+  notes: NotesColumn,
+) {
+  expected = List.filled(notes.cells.size, hill)
+  expect parse(notes.write(layout, "6.5", _ => "curbs")) == expected
+  expect parse(notes.write(layout, "6.5", at => column_names[(at - 1) % 6])) == expected
 }
 
-test "separators in an unused column never change what's said of a mistake" (layout: Layout) {
-  text = layout.write("71", _ => "curbs")
+test "separators in an unused column never change what's said of a mistake" (
+  layout: Layout,
+  notes: NotesColumn,
+) {
+  text = notes.write(layout, "71", _ => "curbs")
   expect complaint(text) == "slope_pct: must be from -70 to 70 percent, on line 2"
   expect complaint(text.replace("tilt_pct", "camber")).starts_with("tilt_pct: there's no column")
-  expect complaint(layout.write("\"6\n\"", _ => "curbs")) == spans_lines(2)
+  expect complaint(notes.write(layout, "\"6\n\"", _ => "curbs")) == spans_lines(2)
 }
 
 test "a file that's a correct route with either of two separators is read with the guessed one" {
