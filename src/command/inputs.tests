@@ -2,12 +2,13 @@
 
 import server/scenarios { CommandResult, run_command, write_file }
 import ../main { refusal, run_on, two_setups, with_lap_load, with_tool, write_profile }
-import ../profile { Center }
+import ../profile { AxleHole, Center, SeatHole }
 import ../samples
 
 const center_given: Str = embed "reports/center_given.txt"
 const heading_with_commas: Str = embed "reports/heading_with_commas.txt"
 const heading_with_semicolons: Str = embed "reports/heading_with_semicolons.txt"
+const tabs_and_ties: Str = embed "reports/tabs_and_ties.txt"
 
 test "a mistake names its file, and gives no advice" with scenarios {
   with_tool(() => {
@@ -21,6 +22,32 @@ test "a mistake names its file, and gives no advice" with scenarios {
       == refusal("--margin: must be from 0.1 to 90 degrees (see --help)")
     expect run_command("me.json route.csv --margin 0")
       == refusal("--margin: must be from 0.1 to 90 degrees (see --help)")
+  })
+}
+
+test "a profile that contradicts itself is refused" with scenarios {
+  with_tool(() => {
+    var me = samples.example_profile()
+    me.chair.seat_holes[0].only_with_axles = ["A1", "A9"]
+    write_profile(me)
+    expect run_on("Largo,40,1,1,smooth\n")
+      == refusal("me.json: seat hole low lists axle hole A9, which the chair doesn't have")
+  })
+}
+
+test "a route's mistake is given for its own separator, whatever a heading holds" with scenarios {
+  with_tool(() => {
+    write_file(
+      "route.csv",
+      """
+        name;length_m;slope_pct;tilt_pct;surface;notes (holes, curbs, cars, works, cafes, steps, poles)
+        Rua da Prata;220;1,5;2;calcada;
+        Beco;35;70,5;-6;cobbles;
+
+        """,
+    )
+    expect run_command("me.json route.csv")
+      == refusal("route.csv: slope_pct: must be from -70 to 70 percent, on line 3")
   })
 }
 
@@ -96,5 +123,24 @@ test "the whole report, with commas and notes that are full of semicolons" with 
     )
     expect run_command("me.json route.csv --margin 6.5")
       == CommandResult { stdout: heading_with_semicolons }
+  })
+}
+
+test "the whole report, with tabs, shuffled columns and setups that all tie" with scenarios {
+  with_tool(() => {
+    var me = samples.example_profile()
+    me.chair.axle_holes = ["z", "a"].map(name => AxleHole { name, forward_mm: 30.0 })
+    me.chair.seat_holes = ["y", "b"].map(name => SeatHole { name, forward_mm: 0.0, up_mm: 440.0 })
+    me.rider.brake_n = none
+    write_profile(me)
+    lines = [
+      "\u{feff}surface\tnotes (a|b;c,d)\ttilt_pct\tname\tslope_pct\tlength_m",
+      "calcada\ttram; cars\t2\tRua, top\t-7.5\t60",
+      "",
+      "calcada\t\t2\tRua, top\t-7.5\t60",
+      "smooth\tx|y\t1\tSé\t1\t35",
+    ]
+    write_file("route.csv", "{lines.join("\r\n")}\r\n")
+    expect run_command("me.json route.csv") == CommandResult { stdout: tabs_and_ties }
   })
 }

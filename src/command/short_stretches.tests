@@ -2,14 +2,16 @@
 
 import server/scenarios { CommandResult, run_command, write_file }
 import ../main {
-  example_report, example_route, refusal, run_on, run_weighed, with_tool, write_profile,
-  write_route,
+  centered_at, example_report, example_route, refusal, run_on, run_weighed, with_tool,
+  write_profile, write_route,
 }
 import ../profile { Center, HandStrength }
 import ../samples
 
+const short_breaks_tie: Str = embed "reports/short_breaks_tie.txt"
 const short_driveway: Str = embed "reports/short_driveway.txt"
 const short_garage_ramp: Str = embed "reports/short_garage_ramp.txt"
+const short_mixed_runs: Str = embed "reports/short_mixed_runs.txt"
 const short_none: Str = embed "reports/short_none.txt"
 const short_pieces: Str = embed "reports/short_pieces.txt"
 const short_reorders: Str = embed "reports/short_reorders.txt"
@@ -179,5 +181,40 @@ test "the whole report, with two stretches that are too long together" with scen
   with_tool(() => {
     expect run_on("Driveway,2,2,-14,cobbles\nDoorway,1.5,1,0,smooth\n", "--short 2")
       == CommandResult { stdout: short_run_too_long }
+  })
+}
+
+test "the whole report, where a short gutter breaks a tie" with scenarios {
+  with_tool(() => {
+    var me = centered_at(210.0)
+    me.chair.axle_holes.retain(axle => axle.name is "A2" | "A3")
+    me.chair.seat_holes[0].only_with_axles = ["A3"]
+    me.chair.seat_holes[1].only_with_axles = ["A2"]
+    me.rider.push_n = HandStrength { left: 1500, right: 1500 }
+    me.rider.brake_n = none
+    write_profile(me)
+    expect run_on("Rossio,150,0,0,smooth\nGutter,0.8,0,19,concrete\n", "--short 1")
+      == CommandResult { stdout: short_breaks_tie }
+  })
+}
+
+test "the whole report, with runs on both sides of the limit and the longest stretch"
+    with scenarios {
+  with_tool(() => {
+    var me = samples.example_profile()
+    me.chair.axle_holes.retain(axle => axle.name is "A3" | "A4")
+    me.chair.seat_holes.retain(seat => seat.name == "high")
+    write_profile(me)
+    write_route("""
+      Sill,0.1,9,0,smooth
+      Mat,0.2,1,2,gravel
+      Coast road,1000000,2.5,1,asphalt
+      Lip,0.2,7,1,concrete
+      Drain,0.11,1,-6,cobbles
+      Largo,35.25,3,-2,calcada
+      Doorway,0.3,8,1,smooth
+      """)
+    expect run_command("me.json route.csv --short 0.3")
+      == CommandResult { stdout: short_mixed_runs }
   })
 }

@@ -1,6 +1,6 @@
 // The warnings under a recommendation: strength, slipping, bags and the center of mass.
 
-import server/scenarios { CommandResult, run_command }
+import server/scenarios { CommandResult, run_command, write_file }
 import ../main {
   center_warning, centered_at, example_report, run_on, run_weighed, two_setups, weigh_in_json,
   with_lap_load, with_tool, write_profile, write_route,
@@ -10,6 +10,7 @@ import ../profile { HandStrength }
 const short_lap_load: Str = embed "reports/short_lap_load.txt"
 const three_warnings: Str = embed "reports/three_warnings.txt"
 const weighed_lap_load: Str = embed "reports/weighed_lap_load.txt"
+const weighed_two_warnings: Str = embed "reports/weighed_two_warnings.txt"
 
 const gutter_and_ramp = """
   Rua da Prata,220,1.5,2,calcada
@@ -118,5 +119,22 @@ test "without the bags, missing the margin by a tenth is warned of, and meeting 
     (margin, warning) = each(("7.3", ""), ("7.4", "{bags_warning("7.3")}\n"))
     report = run_command("me.json route.csv --margin {margin}").stdout
     expect report.starts_with("Recommended: axle A5, seat high\n{warning}{center_warning}\n\n")
+  })
+}
+
+test "the whole report, with warnings of the bags and of a typical height" with scenarios {
+  with_tool(() => {
+    write_profile(with_lap_load(20.0))
+    write_file(
+      "route.csv",
+      """
+        name|length_m|slope_pct|tilt_pct|surface
+        Rua da Prata|220|1.5|2|calcada
+        Rua do Carmo|150|-9|1|asphalt
+
+        """,
+    )
+    expect run_weighed(weigh_in_json("A2", "24.6 23.7 14.4 13.9"))
+      == CommandResult { stdout: weighed_two_warnings }
   })
 }

@@ -65,6 +65,8 @@ test "a mistake in a weigh-in names its file, and gives no advice" with scenario
     expect run_command("me.json route.csv --weigh-in nothing.json")
       == refusal("nothing.json: no such file or folder")
     expect run_weighed("A2, high") == refusal("weigh-in.json: line 1: this isn't valid JSON")
+    expect run_weighed(weigh_in_json("A2", "24.6 23.7 14.4 13.9").replace("23.7},", "23.7}"))
+      == refusal("weigh-in.json: line 3: this isn't valid JSON")
     expect run_weighed(weigh_in_json("A2", "24.6 23.7 14.4 0"))
       == refusal(`weigh-in.json: "caster_kg.right": must be from 0.1 to 500 kg`)
     expect run_weighed(weigh_in_json("A2", "25.1 24.3 14.6 14.2", "24.8"))
