@@ -1,30 +1,51 @@
 # wheelfit
 
-Moving a wheelchair's rear axle forward makes pushing easier, but on a hill it invites a backward
-tip. wheelfit tries every axle and seat position that your chair has on your own route, out and
-back. It solves the wheel loads, the grip and the force at each hand, rules out the setups that come
-too close to tipping, and ranks the rest.
+wheelfit is a command that helps a wheelchair rider choose axle and seat positions for a hilly route.
+Moving the rear axle forward makes pushing easier, but on a hill it invites a backward tip. wheelfit
+tries every setup that your chair has on your own route, out and back. It works out the wheel loads,
+the grip and the force at each hand, rules out the setups that come too close to tipping, and ranks
+the rest.
 
 **The results are estimates to discuss with a fitter, and no guarantee against tipping.**
 
 ## Running it
 
+wheelfit needs two files. [Your profile](#your-profile) describes your chair, you and your bags, and
+[your route](#your-route) lists the stretches that you ride. To try it on the example files, run these
+commands in this folder:
+
     stet build
     tmp/main examples/profile.json examples/route.csv
-    tmp/main examples/profile.json examples/route.csv --margin 8
-    tmp/main examples/profile.json examples/route.csv --axle A1 --seat high
-    tmp/main examples/profile.json examples/route.csv --weigh-in examples/weigh-in.json
-    tmp/main examples/profile.json examples/route.csv --short 2
 
-The first run prints [examples/report.txt](examples/report.txt). After the ranking, the report follows
+The report starts like this:
+
+    Recommended: axle A4, seat high
+      Warning: this rests on a typical adult's center of mass. If yours is further back, it may tip.
+
+    Setups that keep a 5.0° tipping margin, best first
+                      Least    Peak  Average    Peak    Peak   Too
+      #  Axle  Seat  margin  effort   effort    left   right  hard  Slips
+      1  A4    high    6.5°     91%    29.2%  59.0 N  49.5 N     0      0
+      2  A3    low     9.2°     96%    30.9%  62.3 N  51.4 N     0      0
+      3  A3    high    8.5°     96%    30.9%  62.3 N  51.4 N     0      0
+
+[The whole report](examples/report.txt) goes on to list the setups that are ruled out. Then it follows
 the recommended setup stretch by stretch, marks the three hardest stretches, and lists all that are
-beyond your strength. `--axle` and `--seat` follow another setup, such as the one you have now.
-`--margin` sets how many degrees from tipping the chair must stay, which is otherwise 5.
-`--weigh-in` finds your center of mass from [a weigh-in](#a-weigh-in). `--short` keeps
-[short stretches](#short-stretches), such as a driveway, from setting your efforts.
+beyond your strength. If no setup can be recommended, it follows the nearest miss, and labels that as
+ruled out. [Reading the report](#reading-the-report) explains the figures.
 
-It exits with 0 if a setup is recommended, 1 if none keeps the margin, 2 for a mistake in the input,
-and 3 if the report couldn't be written. If a pipe's reader stops early, as `head` does, it may be 141.
+You can add any of these options:
+
+| Option | What it does |
+|-|-|
+| `--margin 8` | It sets how many degrees from tipping the chair must stay, from 0.1 to 90. Without it, the margin is 5. |
+| `--axle A1 --seat high` | The report follows that setup, which might be the one that you have now. |
+| `--weigh-in examples/weigh-in.json` | It finds your center of mass from [a weigh-in](#a-weigh-in). |
+| `--short METERS` | It keeps [short stretches](#short-stretches), such as a driveway, from setting your efforts. |
+
+wheelfit exits with 0 if a setup is recommended, 1 if none keeps the margin, 2 for a mistake in the
+input, and 3 if the report couldn't be written. If a pipe's reader stops early, as `head` does, the
+code may be 141.
 
 ## Your profile
 
@@ -56,6 +77,10 @@ anything that's off center, which is negative on the right.
 Your center of mass matters most: 10 mm is worth about 0.7° of margin. It's further back than the
 typical one if you lean back, or if your legs are light or amputated, so ask your fitter to measure it.
 Until you give one or a weigh-in, every recommendation has a warning under it.
+
+A profile is refused if it has an unknown field, two holes of a kind with one name, a seat hole that
+lists an axle hole you don't have, an axle less than 100 mm behind the casters, a handrim larger than
+its wheel, or a bag below the floor.
 
 ## A weigh-in
 
@@ -109,8 +134,9 @@ can change them by less than 2 kg.
 ## Your route
 
 Copy [examples/route.csv](examples/route.csv), whose numbers are made up, and write a row for each
-stretch as you meet it on the way out. A file with semicolons and decimal commas works too.
-Columns of your own are ignored, and their headings and cells may hold the other separators.
+stretch as you meet it on the way out. The cells may be separated by commas, tabs or bars, or by
+semicolons in a file with decimal commas. Columns of your own are ignored, and their headings and cells
+may hold the other separators.
 
 Keep each cell on one line. A route is refused if any cell spans lines, even a note in a column of
 your own, because stray quotes could hide a stretch there. On one line, a quoted cell may hold
@@ -143,12 +169,20 @@ wheel meets the ground.
 
 A driveway that you clear with one push can set every setup's peak effort, and hide the climbs that
 tire you. With `--short METERS`, from 0.1 to 5 with at most one decimal place, a stretch of that
-length or less is short. It works with all the other options.
+length or less is short. It works with all the other options. This example adds a 2 m driveway to the
+route:
 
-Such stretches count together when they follow one another, so a hill that's written in small pieces
-still counts. If the whole unbroken run of them totals METERS or less, they're all short, and
-otherwise none is. Lengths add as decimals, so 0.1 and 0.2 make exactly 0.3. The route's last stretch
-doesn't adjoin its first.
+    tmp/main examples/profile.json examples/route-with-driveway.csv --short 2
+
+The driveway takes an effort of 97%, which would otherwise be the recommended setup's peak. With
+`--short 2`, the ranking shows a peak of 91%, and the driveway is marked in the stretch-by-stretch table:
+
+      3. Driveway (short)        out   367 / 180    148 /  73   62.5 /  -6.3     97%   42%   10.0°
+
+Stretches within the limit count together when they follow one another, so a hill that's written in
+small pieces still counts. If the whole unbroken run of them totals METERS or less, they're all short,
+and otherwise none is. Lengths add as decimals, so 0.1 and 0.2 make exactly 0.3. The route's last
+stretch doesn't adjoin its first.
 
 Short stretches are left out of the ranking's efforts and peak forces, and so of the order and the
 recommendation that go by those. They're also left out of a weigh-in's peak efforts, and of the
@@ -172,6 +206,9 @@ breaks a tie, is its least on the whole route.
 - **Too hard** and **Slips** count stretches. Setups rank by the fewest that slip, then the fewest
   that are too hard, the lowest peak effort, the lowest average effort and the widest margin.
 
+**A setup that slips or is too hard somewhere can still be recommended,** since only the margin rules
+a setup out. A warning under the recommendation then says on how many stretches that happens.
+
 The model is a rigid chair and rider, rolling straight at a steady speed with the same bags both
 ways. The margin has to cover what that leaves out, such as hard pushes and bumps. It knows nothing
 of curbs, anti-tip wheels or how well you can reach the rims. The surfaces' grip and rolling
@@ -190,89 +227,37 @@ tilt.
 
 ## What's proved, and what's tested
 
-The proofs cover what wheelfit does with the margins, forces and grip that it calculates. **The
-calculation itself is only tested,** including where it puts you and your bags. So is reading your
-numbers from your files.
+**The calculation of margins, forces and grip is only tested,** including where it puts you and your
+bags. So is reading the numbers in your files. The proofs cover what wheelfit does with those figures.
+For every input that gets an answer, it's proved that:
 
-### Proved, for every input that gets an answer
+- Every setup that your chair has is tried, and no other.
+- A setup is ranked exactly when it keeps your margin on every stretch, however short, out and back.
+  Its row gives its least margin, and the order is the one that's given above.
+- The first in the ranking is recommended. It has a warning if it slips, is too hard somewhere, misses
+  your margin with no bags, or rests on a typical center of mass or height.
+- Every stretch that's beyond your strength in the setup that's followed is listed, in route order.
+- Short stretches never change a setup's peak or average effort, and no unbroken part of your route
+  that's longer than the limit is all short.
+- A route has at least as many stretches as it has filled rows below its header, and is never refused
+  for a wrong guess at its separator.
+- The rider that's worked out from a weigh-in, seated as weighed, would give your scales' totals,
+  side-to-side balance and angle. The report goes by that rider, and a recommendation asks you to weigh
+  again.
+- A printed report exits with 0 exactly when a setup keeps your margin. A refused file gets no report.
 
-Setups:
-- Every setup that's ranked or ruled out uses holes from your profile that fit together, and no such
-  pair of holes is overlooked.
-- A setup is ranked exactly when it keeps your margin on every stretch, even a short one, out and
-  back, for all four ways of tipping.
-- A stretch's effort is the least whole percentage of your strength that's enough for both hands.
-- The ranking is in the order that's given above. Setups that are ruled out are in order of margin,
-  with the nearest miss first. Setups that tie stay in the order they were tried.
-- The margin in a setup's row of the ranking or of a weigh-in, and the one that breaks a tie, is its
-  least on any stretch, even a short one.
-- A stretch is short exactly when its whole run totals METERS or less, so no unbroken part of your
-  route that's longer is all short. Without `--short`, none is.
-- Short stretches never change a setup's peak effort, average effort or peak hand forces. Too hard
-  and Slips count every stretch.
-- A route with only short stretches gets no advice.
+These things are only tested:
 
-The report:
-- Its first line recommends the best setup in the ranking, or says that there is none.
-- A recommendation has a warning exactly when the setup slips or is too hard somewhere, with the
-  number of such stretches.
-- It has another exactly when the setup would miss your margin with no bags, on any stretch, out or
-  back. That gives its least margin without them.
-- It also has a warning, which comes last, exactly when it rests on a typical adult's center of mass,
-  or on a typical height after a weigh-in.
-- The report follows the setup that you asked for, or else the recommended one, or else the nearest
-  miss.
-- The list of what's beyond your strength has each stretch and direction where a hand must push or
-  brake harder than you said it can. It has no others, and is in route order. Its heading says
-  "(ruled out)" exactly when the setup misses your margin.
-- Once the report is printed, the exit code is 0 if any setup keeps your margin, and 1 if none does.
-  If a file is refused, it's 2, and no report is printed.
+- The physics is compared with cases that were worked out by hand, and its forces are checked to
+  cancel in over a thousand more.
+- Tests check that rounding never flatters a setup, how the average effort and the peak forces are
+  worked out, and how lengths and a weigh-in's angle are converted for the sums.
+- The rest of the report, such as which rows the ranking and the other tables have and how they're
+  written, is compared with a plain model's, on generated chairs and routes. That model shares
+  the program's physics.
+- Tests cover the rest of reading your files and options, and the messages about mistakes.
 
-Your files:
-- A profile is refused if it has two holes of a kind with one name, a seat hole that lists an axle
-  hole you don't have, an axle less than 100 mm behind the casters, a handrim larger than its wheel,
-  or a bag below the floor.
-- A route is never refused for a wrong guess at its separator. If it would be accepted with commas,
-  semicolons, tabs or bars, it is.
-- A route is refused if a cell spans lines. Otherwise, it has at least as many stretches as it has
-  rows below the header that aren't blank.
-- A weigh-in is refused if your chair has no such setup, if what's worked out is implausible, or if
-  the weight is more than 2.0 kg from your profile's.
+On every run, each number is checked against its range as it's read. wheelfit also stops, before it
+prints anything, if a figure that it has to round isn't finite. That this never happens is only tested.
 
-A weigh-in:
-- The rider that's worked out, seated as weighed, would give your scales' total, caster total,
-  side-to-side balance and angle, far more closely than a scale or a level can show. Without an
-  angle, the height is your profile's or else the typical one.
-- All that's said above of setups and the report then holds for that weight and center. Nothing else
-  in your profile changes.
-- The weigh-in's section comes second. It marks the weighed setup as ruled out exactly when that
-  misses your margin, and names the recommended setup, and asks you to weigh again, exactly when there
-  is one.
-
-### Checked on every run
-
-Each number is checked against its range as it's read. The program also stops, before it prints
-anything, if a figure that it has to round isn't finite. That this never happens is only tested, at
-the ends of the ranges.
-
-### Only tested
-
-- The physics, against cases worked out by hand, by checking that all forces and moments cancel in
-  over a thousand cases, and by checking each margin against the wheels' geometry. The surfaces'
-  figures are only compared with the table above.
-- That rounding never flatters a margin, a hand force, the grip that's used or the average effort.
-- How the average effort and the peak hand forces are worked out, and that setups are tried in the
-  profile's order.
-- That the lengths which are added up in a run are just those that you wrote, the `(short)` mark and
-  its line, and that the whole report is unchanged when no stretch is short.
-- The rest of what's printed: how names, numbers and tables are written, the other figures in tables,
-  the closing lines, and which rows are in the ranking, the ruled-out setups, the stretch-by-stretch
-  table and the hardest stretches. Whole reports are compared with a plain model's, on generated
-  chairs and routes. That model shares the program's physics.
-- How a weigh-in's angle is turned from degrees into a slope, and how its figures are rounded. The
-  rider that's worked out is also put back in the calculated chair, to see that it gives the
-  readings, and the plain model finds the rider by search.
-- The rest of reading the files and the command line, such as what an unused column may hold, giving
-  each stretch its own row's values, and refusing a misspelled field, so that `"bag"` can't hide
-  your bags.
-- The messages about mistakes, and that files and options without mistakes are accepted.
+Programmers can list every claim with `stet prove --list-claims`.

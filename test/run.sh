@@ -11,7 +11,7 @@ expect_exit() {
   [ "$code" = "$expected" ] || { echo "$*: expected exit $expected, got $code: $(cat err)"; exit 1; }
 }
 
-cp "$examples/profile.json" "$examples/route.csv" "$examples/weigh-in.json" .
+cp "$examples/profile.json" "$examples/route.csv" "$examples/route-with-driveway.csv" "$examples/weigh-in.json" .
 
 expect_exit 0 profile.json route.csv
 diff "$examples/report.txt" out
@@ -28,9 +28,11 @@ diff "$examples/weighed-report.txt" out
 expect_exit 0 profile.json route.csv --short 2
 diff "$examples/report.txt" out
 
-{ cat route.csv; echo Driveway,2,2,-14,cobbles; } > driveway.csv
-expect_exit 0 profile.json driveway.csv --short 2
-grep -q '^  8\. Driveway (short) ' out
+expect_exit 0 profile.json route-with-driveway.csv
+grep -q '^  1  A4  *high  *6.5°  *97% ' out
+
+expect_exit 0 profile.json route-with-driveway.csv --short 2
+grep -q '^  3\. Driveway (short) ' out
 grep -q '^  1  A4  *high  *6.5°  *91%  *29.2% ' out
 
 expect_exit 1 profile.json route.csv --margin 20
