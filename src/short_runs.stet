@@ -82,6 +82,8 @@ fn find_short(lengths: [Int], limit: Int) -> List<Bool> {
     }
 
     invariant marks_whole_runs(marks, lengths, limit)
+
+    // The next run can't join a marked one, since a length that's over the limit lies between them.
     invariant hides_nothing_longer(marks, lengths, limit)
 
     start = marks.size
